@@ -1,0 +1,19 @@
+# Notes
+
+## Open questions
+- **Which bytes count as moved?** SPEC.md doesn't say. We count each copy of a record that was
+  already in the list. Writing the new records, filling a new ring and rearranging the table of
+  rings aren't counted.
+- **Who says how large a record is?** A package can't measure its user's type, so the user gives
+  the size when making a list. It's used only in the reports.
+- **Does "one insertion and one deletion" cover ranges?** We take it to mean single records. Ranges
+  can rebuild each time, but only if each of them at least doubles or halves the list.
+
+## What must always hold
+1. After any edits, the list holds what a plain list would, given the same edits.
+2. Reading by position takes the same few steps, however long the list is.
+3. Inserting or removing a record shifts part of one ring, and passes one record through each later
+   ring. The part that's shifted is the shorter side.
+4. Alternating one insertion and one deletion never rebuilds the list again and again.
+5. An edit reports the bytes that it really moved.
+6. The slices of a range hold exactly that range's records, in order.
