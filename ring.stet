@@ -1,0 +1,71 @@
+// A circular buffer whose size is a power of two. A ring doesn't know which of its slots are in
+// use, so a vacant slot holds a stale record. An offset counts slots from the ring's head.
+
+pub type Ring<T: Plain> { slots: List<T>, head: Size }
+  where slots.size.is_power_of_two() and head < slots.size
+
+// Every slot needs a value, so a new ring starts out full of `filler`.
+pub fn Ring.new(size: Size, filler: T) -> Ring<T> {
+  require size.is_power_of_two()
+
+  Ring { slots: List.filled(size, filler), head: 0 }
+}
+
+pub fn Ring.size(self) -> Size { @slots.size }
+
+// Returns where an offset is in memory. Offsets wrap around, in both directions.
+fn Ring.slot(self, offset: Int) -> Size { (@head +% offset) & (@slots.size - 1) }
+
+pub fn Ring.at(self, offset: Int) -> edit T { @slots[@slot(offset)] }
+
+// Returns up to `count` records from `offset` on, stopping where the ring wraps around in memory.
+pub fn Ring.run(self, offset: Int, count: Size) -> [T] {
+  @slots[@slot(offset)..].first_items(count)
+}
+
+pub fn Ring.write(edit self, offset: Int, records: [T]) {
+  require records.size <= @size()
+
+  start = @slot(offset)
+  unwrapped = min(records.size, @size() - start)
+  @slots[start..start + unwrapped].copy_from(records[..unwrapped])
+  @slots[..records.size - unwrapped].copy_from(records[unwrapped..])
+}
+
+// Moves the `count` records at `start` by `distance`, and keeps the first `front` records at their
+// offsets. Only the shorter of those two sides is copied: moving the front the other way, and the
+// head with it, has the same effect as moving the back. Returns how many records were copied.
+pub fn Ring.slide(edit self, front: Size, start: Size, count: Size, distance: Int) -> Size {
+  require front <= start, start + count <= @size()
+  require count == 0 or (front <= start + distance and start + distance + count <= @size())
+
+  if count <= front { return @shift(start, count, distance) }
+  copied = @shift(0, front, -distance)
+  @head = @slot(-distance)
+  copied
+}
+
+// Copies `count` records by `distance`, a contiguous piece at a time, and returns `count`. It
+// begins at the leading end, so that no record is overwritten before it's been read.
+fn Ring.shift(edit self, start: Size, count: Size, distance: Int) -> Size {
+  var left = count
+  while left > 0 {
+    decreases left
+
+    if distance > 0 {
+      source = @slot(start + left - 1) + 1
+      target = @slot(start + left - 1 + distance) + 1
+      piece = min(left, min(source, target))
+      @slots.copy_items(source - piece, target - piece, piece)
+      left -= piece
+    } else {
+      source = @slot(start + count - left)
+      target = @slot(start + count - left + distance)
+      piece = min(left, @size() - max(source, target))
+      @slots.copy_items(source, target, piece)
+      left -= piece
+    }
+  }
+
+  count
+}
