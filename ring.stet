@@ -32,6 +32,19 @@ pub fn Ring.write(edit self, offset: Int, records: [T]) {
   @slots[..records.size - unwrapped].copy_from(records[unwrapped..])
 }
 
+// Adds a record at the front of a full ring, and returns the one that falls off its back.
+pub fn Ring.push_front(edit self, record: T) -> T {
+  @head = @slot(-1)
+  replace(edit @slots[@head], record)
+}
+
+// Adds a record at the back of a full ring, and returns the one that falls off its front.
+pub fn Ring.push_back(edit self, record: T) -> T {
+  first = replace(edit @slots[@head], record)
+  @head = @slot(1)
+  first
+}
+
 // Moves the `count` records at `start` by `distance`, and keeps the first `front` records at their
 // offsets. Only the shorter of those two sides is copied: moving the front the other way, and the
 // head with it, has the same effect as moving the back. Returns how many records were copied.

@@ -1,0 +1,91 @@
+// These tests use tiny rings, so that they can try every position in every shape of chain.
+
+fn numbers(start: Int, end: Int) -> List<Int> { List.filled_by(end - start, i => start + i) }
+
+// A chain in which each record is its own position. Each ring's head is `turn` slots past the
+// previous one's, and a vacant slot holds -1.
+fn numbered(bits: RingBits, size: Size, turn: Size) -> Chain<Int> {
+  var chain = Chain<Int>.new(bits)
+  chain.reserve(size, -1)
+  for index, edit ring in chain.rings {
+    for _ in 0..(index + 1) * turn { _ = ring.push_back(-1) }
+  }
+
+  for position in 0..size {
+    chain.rings[position / chain.ring_size()].at(position) = position
+  }
+
+  chain.size = size
+  chain
+}
+
+fn contents(chain: Chain<Int>) -> List<Int> {
+  List.filled_by(chain.size, position => chain.get(position) else panic("a record is missing"))
+}
+
+// Finds where each record is in memory, as a ring and a slot. A run from a record goes to the end
+// of its ring's memory, so the run's length tells the slot.
+fn addresses(chain: Chain<Int>) -> Map<Int, (Int, Int)> {
+  var found = Map<Int, (Int, Int)>()
+  for position, record in contents(chain) {
+    ring = position / chain.ring_size()
+    found[record] = (ring, chain.rings[ring].run(position, chain.ring_size()).size)
+  }
+
+  found
+}
+
+// Works out what an edit copied by comparing memory, without asking the edit.
+fn observed(before: Chain<Int>, after: Chain<Int>) -> Copies {
+  old_addresses = addresses(before)
+  var copies = Copies {}
+  for record, (ring, slot) in addresses(after) {
+    (old_ring, old_slot) = old_addresses.get(record) else continue
+    if ring != old_ring { copies.passed += 1 } else if slot != old_slot { copies.shifted += 1 }
+  }
+
+  copies
+}
+
+test "get finds nothing outside the list, even in a vacant slot" {
+  chain = numbered(2, 6, 1)
+  expect chain.get(0) == 0 and chain.get(5) == 5
+  expect chain.get(each(-1, 6, 8, Int.min_value(), Int.max_value())) is none
+}
+
+test "an insertion shifts the shorter side, and passes one record to each later ring" {
+  size = each(0..=33)
+  before = numbered(3, size, each(0, 1, 3))
+  for at in 0..=size {
+    var chain = copy before
+    copies = chain.insert(at, 100)
+    expect contents(chain) == numbers(0, at) + [100] + numbers(at, size)
+    expect copies == observed(before, chain)
+
+    // A full ring's last record is passed on, so it's on neither side.
+    expect copies.shifted == min(at % 8, min(size - at, 7 - at % 8))
+    expect copies.passed == size / 8 - at / 8
+  }
+}
+
+test "a removal shifts the shorter side, and takes one record from each later ring" {
+  size = each(1..=33)
+  before = numbered(3, size, each(0, 1, 3))
+  for at in 0..size {
+    var chain = copy before
+    (record, copies) = chain.remove(at)
+    expect record == at
+    expect contents(chain) == numbers(0, at) + numbers(at + 1, size)
+    expect copies == observed(before, chain)
+    expect copies.shifted == min(at % 8, min(size - at - 1, 7 - at % 8))
+    expect copies.passed == (size - 1) / 8 - at / 8
+  }
+}
+
+test "a shrinking chain frees its rings, apart from one spare" {
+  var chain = numbered(2, 17, 1)
+  _ = chain.remove(0)
+  expect chain.rings.size == 5
+  for _ in 0..12 { _ = chain.remove(0) }
+  expect chain.rings.size == 2
+}
