@@ -30,6 +30,30 @@ pub fn Chain.get(self, position: Int) -> edit T? {
   if 0 <= position < @size { @rings[@ring_of(position)].at(position) } else { none }
 }
 
+// Walks over a range as contiguous slices. None is empty, and a ring gives at most two.
+pub type Slices<T: Plain> { chain: read Chain<T>, next_position: Size, end: Size }
+
+pub fn Chain.slices(self, start: Size, end: Size) -> Slices<T> {
+  require start <= end <= @size
+
+  Slices { chain: self, next_position: start, end }
+}
+
+pub Slices<T: Plain> is Iterator {
+  fn next(edit self) -> [T]? {
+    if @next_position >= @end { return none }
+    run = @chain.run(@next_position, @end)
+    @next_position += run.size
+    run
+  }
+}
+
+// Returns the records from `start` on that are side by side in memory, stopping at `end`.
+fn Chain.run(self, start: Size, end: Size) -> [T] {
+  offset = @offset_of(start)
+  @rings[@ring_of(start)].run(offset, min(end - start, @ring_size() - offset))
+}
+
 pub fn Chain.insert(edit self, at: Size, record: T) -> Copies {
   require at <= @size
 

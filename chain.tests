@@ -89,3 +89,15 @@ test "a shrinking chain frees its rings, apart from one spare" {
   for _ in 0..12 { _ = chain.remove(0) }
   expect chain.rings.size == 2
 }
+
+test "the slices of every range hold its records, in at most two pieces for each ring" {
+  chain = numbered(2, 14, each(0..4))
+  for start in 0..=14 {
+    for end in start..=14 {
+      slices = chain.slices(start, end).list()
+      expect slices.flat_map(slice => slice.list()) == numbers(start, end)
+      expect slices.all(slice => not slice.is_empty())
+      expect slices.size <= 2 * (end.ceil_div(4) - start / 4)
+    }
+  }
+}

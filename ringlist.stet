@@ -20,6 +20,9 @@ pub fn Moved.bytes(self) -> Int { @shifted + @passed }
 
 pub data Removed<T: Plain> { record: T, moved: Moved }
 
+// An iterator whose items are slices of a list's own memory.
+pub type Slices<T: Plain> = chain.Slices<T>
+
 // `record_bytes` is the size of a T. It's only used to report what each edit moved.
 pub fn RingList.new(record_bytes: Size) -> RingList<T> {
   RingList { chain: Chain.new(4), record_bytes }
@@ -34,6 +37,24 @@ pub fn RingList.ring_size(self) -> Size { @chain.ring_size() }
 
 // Returns the record itself and not a copy, so "if edit list.get(i) is some(record)" can change it.
 pub fn RingList.get(self, position: Int) -> edit T? { @chain.get(position) }
+
+// Iterates over all the records in order, as slices, without copying them. No slice is empty.
+pub fn RingList.slices(self) -> Slices<T> { @chain.slices(0, @size()) }
+
+// Like `slices`, for the records from `start` up to but not including `end`.
+pub fn RingList.slices_in(self, start: Int, end: Int) -> Slices<T> {
+  require 0 <= start <= end <= @size()
+
+  @chain.slices(start, end)
+}
+
+// Copies the records to a plain list.
+pub fn RingList.list(self) -> List<T> {
+  var records = List<T>()
+  records.reserve_exact(@size())
+  for slice in @slices() { records.extend(slice) }
+  records
+}
 
 // Inserts a record, so that its position is `at`.
 pub fn RingList.insert(edit self, at: Int, record: T) -> ignorable Moved {

@@ -26,3 +26,10 @@ test "an edit reports its bytes" {
   expect list.insert(3, -1).bytes() == 40
   expect list.push(-1).bytes() == 0
 }
+
+test "a range comes as slices" {
+  list = numbered(40)
+  expect list.slices_in(14, 18).map(slice => slice.list()) == [[14, 15], [16, 17]]
+  expect list.slices_in(40, 40).count() == 0 and numbered(0).slices().count() == 0
+  expect list.list() == numbers(0, 40)
+}
