@@ -9,6 +9,11 @@ pub type RingBits = Int where 1 <= it <= 30
 // How many records an edit copied within the ring where it happened, and from ring to ring.
 pub data Copies { shifted: Int = 0, passed: Int = 0 }
 
+fn Copies.add(edit self, more: Copies) {
+  @shifted += more.shifted
+  @passed += more.passed
+}
+
 pub type Chain<T: Plain> {
   rings: List<Ring<T>>,
   pub readonly bits: RingBits,
@@ -92,6 +97,106 @@ pub fn Chain.remove(edit self, at: Size) -> (T, Copies) {
   ring.at(-1) = carried
   @truncate(@size - 1)
   (record, Copies { shifted, passed: last - first })
+}
+
+// Makes most of the room by adding whole rings, which leaves the later rings' records alone, and
+// the rest by sliding.
+pub fn Chain.insert_all(edit self, at: Size, records: [T]) -> Copies {
+  require at <= @size
+
+  filler = records.first() else return Copies {}
+  whole_rings = records.size >> @bits
+  in_whole_rings = whole_rings << @bits
+  distance = records.size - in_whole_rings
+
+  var copies = Copies { shifted: @open_rings(at, whole_rings, filler) }
+  @reserve(@size + distance, filler)
+  copies.add(@slide(front_end: at, back_start: at + in_whole_rings, distance))
+  @write(at, records)
+  copies
+}
+
+// Opens a gap of `count` rings at a position, by splitting its ring in two. The longer side keeps
+// the ring, and the shorter side is copied to a new one. Returns how many records were copied.
+fn Chain.open_rings(edit self, at: Size, count: Size, filler: T) -> Size {
+  if count == 0 { return 0 }
+  gap = count << @bits
+  front = @offset_of(at)
+  back = min(@size - at, @ring_size() - front)
+  place = @ring_of(at) + Int(front > back)
+  @rings.replace_range(place, place, List.filled_by(count, _ => Ring.new(@ring_size(), filler)))
+  @size += gap
+  if front > back { @transfer(at, back, gap) } else { @transfer(at - front + gap, front, -gap) }
+}
+
+// Moves the back of the list, from `back_start` on, by less than a ring, and changes the size to
+// match. The records before `front_end` keep their positions. Those in between are a gap.
+fn Chain.slide(edit self, front_end: Size, back_start: Size, distance: Int) -> Copies {
+  var copies = Copies {}
+  if distance != 0 and back_start < @size {
+    first = @ring_of(back_start)
+    last = @ring_of(@size - 1)
+
+    // A ring has to make room before its neighbor passes records to it.
+    for step in 0..=last - first {
+      index = if distance > 0 { last - step } else { first + step }
+      copies.add(@slide_ring(index, front_end, back_start, distance))
+    }
+  }
+
+  @size += distance
+  copies
+}
+
+// Does one ring's part of a slide. Only the first ring can have a front, so the others just turn.
+fn Chain.slide_ring(
+  edit self,
+  index: Size,
+  front_end: Size,
+  back_start: Size,
+  distance: Int,
+) -> Copies {
+  ring_start = index << @bits
+  ring_end = ring_start + @ring_size()
+  start = max(back_start, ring_start)
+  end = min(@size, ring_end)
+
+  // These records stay in the ring, and those on either side of them leave it.
+  stay_start = (ring_start - distance).clamp(start, end)
+  stay_end = (ring_end - distance).clamp(start, end)
+  passed = if distance > 0 {
+    @transfer(stay_end, end - stay_end, distance)
+  } else {
+    @transfer(start, stay_start - start, distance)
+  }
+
+  front = max(front_end - ring_start, 0)
+  shifted = @rings[index].slide(front, stay_start - ring_start, stay_end - stay_start, distance)
+  Copies { shifted, passed }
+}
+
+// Copies `count` records of one ring by a distance that takes them all to one other ring, and
+// returns `count`.
+fn Chain.transfer(edit self, start: Size, count: Size, distance: Int) -> Size {
+  if count == 0 { return 0 }
+  target = start + distance
+  @rings.edit_two(@ring_of(start), @ring_of(target), (edit source, edit destination) => {
+    destination.copy_from(target, source, start, count)
+  })
+
+  count
+}
+
+fn Chain.write(edit self, at: Size, records: [T]) {
+  var done = 0
+  while done < records.size {
+    decreases records.size - done
+
+    position = at + done
+    count = min(records.size - done, @ring_size() - @offset_of(position))
+    @rings[@ring_of(position)].write(position, records[done..done + count])
+    done += count
+  }
 }
 
 // Adds rings until there's room for `size` records.

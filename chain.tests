@@ -101,3 +101,29 @@ test "the slices of every range hold its records, in at most two pieces for each
     }
   }
 }
+
+test "every range insertion gives what a plain list would" {
+  size = each(0..=26)
+  before = numbered(3, size, each(0, 3))
+  for at in 0..=size {
+    for count in 0..=18 {
+      var chain = copy before
+      records = numbers(100, 100 + count)
+      copies = chain.insert_all(at, records)
+      expect contents(chain) == numbers(0, at) + records + numbers(at, size)
+      expect chain.rings.size == chain.size.ceil_div(8)
+
+      // The records that are pushed out of the ring are on neither side.
+      if 0 < count < 8 {
+        expect copies == observed(before, chain)
+        expect copies.shifted == min(at % 8, min(size - at, max(8 - count - at % 8, 0)))
+      }
+
+      if count >= 8 {
+        expect copies.shifted == min(at % 8, min(size - at, 8 - at % 8))
+      }
+
+      expect copies.passed <= count % 8 * (size.ceil_div(8) - at / 8)
+    }
+  }
+}

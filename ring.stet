@@ -32,6 +32,12 @@ pub fn Ring.write(edit self, offset: Int, records: [T]) {
   @slots[..records.size - unwrapped].copy_from(records[unwrapped..])
 }
 
+pub fn Ring.copy_from(edit self, offset: Int, source: Ring<T>, source_offset: Int, count: Size) {
+  unwrapped = source.run(source_offset, count)
+  @write(offset, unwrapped)
+  @write(offset + unwrapped.size, source.slots[..count - unwrapped.size])
+}
+
 // Adds a record at the front of a full ring, and returns the one that falls off its back.
 pub fn Ring.push_front(edit self, record: T) -> T {
   @head = @slot(-1)

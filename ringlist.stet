@@ -66,6 +66,16 @@ pub fn RingList.insert(edit self, at: Int, record: T) -> ignorable Moved {
 
 pub fn RingList.push(edit self, record: T) -> ignorable Moved { @insert(@size(), record) }
 
+// Inserts records in order, so that the first one's position is `at`.
+pub fn RingList.insert_all(edit self, at: Int, records: [T]) -> ignorable Moved {
+  require 0 <= at <= @size()
+
+  copies = @chain.insert_all(at, records)
+  @report(copies)
+}
+
+pub fn RingList.extend(edit self, records: [T]) -> ignorable Moved { @insert_all(@size(), records) }
+
 pub fn RingList.remove(edit self, at: Int) -> ignorable Removed<T> {
   require 0 <= at < @size()
 

@@ -33,3 +33,12 @@ test "a range comes as slices" {
   expect list.slices_in(40, 40).count() == 0 and numbered(0).slices().count() == 0
   expect list.list() == numbers(0, 40)
 }
+
+test "a range is inserted in order" {
+  var list = numbered(3)
+  list.insert_all(1, [7, 8])
+  list.insert_all(2, list.list())
+  list.extend([9])
+  expect list.insert_all(1, []) == Moved {}
+  expect list.list() == [0, 7, 0, 7, 8, 1, 2, 8, 1, 2, 9]
+}
