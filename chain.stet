@@ -95,7 +95,8 @@ pub fn Chain.remove(edit self, at: Size) -> (T, Copies) {
   edit ring = @rings[first]
   shifted = ring.slide(front: offset, start: offset + 1, count: end - offset, distance: -1)
   ring.at(-1) = carried
-  @truncate(@size - 1)
+  @size -= 1
+  @free_unused_rings()
   (record, Copies { shifted, passed: last - first })
 }
 
@@ -116,6 +117,16 @@ pub fn Chain.insert_all(edit self, at: Size, records: [T]) -> Copies {
   copies
 }
 
+// The reverse of `insert_all`: it slides until the gap is a whole number of rings, and drops those.
+pub fn Chain.remove_range(edit self, start: Size, end: Size) -> Copies {
+  require start <= end <= @size
+
+  var copies = @slide(front_end: start, back_start: end, distance: -@offset_of(end - start))
+  copies.shifted += @close_rings(start, (end - start) >> @bits)
+  @free_unused_rings()
+  copies
+}
+
 // Opens a gap of `count` rings at a position, by splitting its ring in two. The longer side keeps
 // the ring, and the shorter side is copied to a new one. Returns how many records were copied.
 fn Chain.open_rings(edit self, at: Size, count: Size, filler: T) -> Size {
@@ -127,6 +138,25 @@ fn Chain.open_rings(edit self, at: Size, count: Size, filler: T) -> Size {
   @rings.replace_range(place, place, List.filled_by(count, _ => Ring.new(@ring_size(), filler)))
   @size += gap
   if front > back { @transfer(at, back, gap) } else { @transfer(at - front + gap, front, -gap) }
+}
+
+// Closes a gap of `count` rings at a position, by joining the rings at its two ends. The shorter
+// side is copied to the longer side's ring. Returns how many records were copied.
+fn Chain.close_rings(edit self, at: Size, count: Size) -> Size {
+  if count == 0 { return 0 }
+  gap = count << @bits
+  front = @offset_of(at)
+  back = min(@size - gap - at, @ring_size() - front)
+  copied = if front > back {
+    @transfer(at + gap, back, -gap)
+  } else {
+    @transfer(at - front, front, gap)
+  }
+
+  place = @ring_of(at) + Int(front > back)
+  @rings.remove_range(place, place + count)
+  @size -= gap
+  copied
 }
 
 // Moves the back of the list, from `back_start` on, by less than a ring, and changes the size to
@@ -205,7 +235,4 @@ fn Chain.reserve(edit self, size: Size, filler: T) {
 }
 
 // Keeps one empty ring, or edits at a ring's edge would allocate and free one each time.
-fn Chain.truncate(edit self, size: Size) {
-  @size = size
-  @rings.truncate(@rings_for(size) + 1)
-}
+fn Chain.free_unused_rings(edit self) { @rings.truncate(@rings_for(@size) + 1) }

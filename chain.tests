@@ -127,3 +127,29 @@ test "every range insertion gives what a plain list would" {
     }
   }
 }
+
+test "every range removal gives what a plain list would" {
+  size = each(0..=34)
+  before = numbered(3, size, each(0, 3))
+  for start in 0..=size {
+    for end in start..=size {
+      var chain = copy before
+      copies = chain.remove_range(start, end)
+      expect contents(chain) == numbers(0, start) + numbers(end, size)
+      expect chain.rings.size <= chain.size.ceil_div(8) + 1
+
+      // A range that reaches the end of its ring leaves no back side there.
+      count = end - start
+      if 0 < count < 8 {
+        expect copies == observed(before, chain)
+        expect copies.shifted == min(start % 8, min(size - end, max(8 - start % 8 - count, 0)))
+      }
+
+      if count >= 8 {
+        expect copies.shifted == min(start % 8, min(size - end, 8 - start % 8))
+      }
+
+      expect copies.passed <= count % 8 * (size.ceil_div(8) - end / 8)
+    }
+  }
+}

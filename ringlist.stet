@@ -83,6 +83,14 @@ pub fn RingList.remove(edit self, at: Int) -> ignorable Removed<T> {
   Removed { record, moved: @report(copies) }
 }
 
+// Removes the records from `start` up to but not including `end`.
+pub fn RingList.remove_range(edit self, start: Int, end: Int) -> ignorable Moved {
+  require 0 <= start <= end <= @size()
+
+  copies = @chain.remove_range(start, end)
+  @report(copies)
+}
+
 fn RingList.report(self, copies: Copies) -> Moved {
   Moved { shifted: copies.shifted * @record_bytes, passed: copies.passed * @record_bytes }
 }

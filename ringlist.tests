@@ -42,3 +42,12 @@ test "a range is inserted in order" {
   expect list.insert_all(1, []) == Moved {}
   expect list.list() == [0, 7, 0, 7, 8, 1, 2, 8, 1, 2, 9]
 }
+
+test "a removed range leaves the records on both sides" {
+  var list = numbered(40)
+  expect list.remove_range(5, 5) == Moved {}
+  list.remove_range(2, 37)
+  expect list.list() == [0, 1, 37, 38, 39]
+  expect list.remove_range(0, 5) == Moved {}
+  expect list.is_empty()
+}
