@@ -1,6 +1,6 @@
 // A list that's stored in rings of one size. Every ring before the last record's is full, so a
-// position's high bits pick the ring and its low bits are the offset. Nothing here changes the
-// ring size.
+// position's high bits pick the ring and its low bits are the offset. Only `rebuild` changes
+// the ring size.
 import ./ring { Ring }
 
 // Rings hold 2^bits records. The upper limit is what a list of the largest Size needs.
@@ -125,6 +125,20 @@ pub fn Chain.remove_range(edit self, start: Size, end: Size) -> Copies {
   copies.shifted += @close_rings(start, (end - start) >> @bits)
   @free_unused_rings()
   copies
+}
+
+// Copies every record to rings of another size. Each old ring is freed as soon as it's been
+// copied, so that the list is never in memory twice.
+pub fn Chain.rebuild(edit self, bits: RingBits) {
+  old_ring_size = @ring_size()
+  size = @size
+  Chain { rings, .. } = replace(edit self, Chain.new(bits))
+  for ring in take rings {
+    count = min(old_ring_size, size - @size)
+    unwrapped = ring.run(0, count)
+    _ = @insert_all(@size, unwrapped)
+    _ = @insert_all(@size, ring.run(unwrapped.size, count - unwrapped.size))
+  }
 }
 
 // Opens a gap of `count` rings at a position, by splitting its ring in two. The longer side keeps

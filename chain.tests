@@ -153,3 +153,12 @@ test "every range removal gives what a plain list would" {
     }
   }
 }
+
+test "a rebuild keeps the records, whether the rings grow or shrink" {
+  size = each(0..=34)
+  var chain = numbered(3, size, 3)
+  bits = each(1, 2, 4, 6)
+  chain.rebuild(bits)
+  expect contents(chain) == numbers(0, size)
+  expect chain.ring_size() == 1 << bits and chain.rings.size == size.ceil_div(1 << bits)
+}

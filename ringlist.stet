@@ -2,11 +2,13 @@
 // known as a tiered vector.
 //
 // The records are stored in rings of equal size. An insertion shifts the shorter side of one ring,
-// and passes a single record through each later ring.
+// and passes a single record through each later ring. The ring size follows the square root of the
+// list's size.
 
 pub module
 
 import ./chain { Chain, Copies }
+import ./sizing
 
 pub type RingList<T: Plain> { chain: Chain<T>, pub readonly record_bytes: Size }
 
@@ -14,9 +16,10 @@ pub type RingList<T: Plain> { chain: Chain<T>, pub readonly record_bytes: Size }
 pub data Moved {
   shifted: Int = 0,  // Within the ring where the edit happened.
   passed: Int = 0,   // From one ring to its neighbor.
+  rebuilt: Int = 0,  // To rings of a new size.
 }
 
-pub fn Moved.bytes(self) -> Int { @shifted + @passed }
+pub fn Moved.bytes(self) -> Int { @shifted + @passed + @rebuilt }
 
 pub data Removed<T: Plain> { record: T, moved: Moved }
 
@@ -25,7 +28,7 @@ pub type Slices<T: Plain> = chain.Slices<T>
 
 // `record_bytes` is the size of a T. It's only used to report what each edit moved.
 pub fn RingList.new(record_bytes: Size) -> RingList<T> {
-  RingList { chain: Chain.new(4), record_bytes }
+  RingList { chain: Chain.new(sizing.min_bits), record_bytes }
 }
 
 pub fn RingList.size(self) -> Size { @chain.size }
@@ -60,8 +63,9 @@ pub fn RingList.list(self) -> List<T> {
 pub fn RingList.insert(edit self, at: Int, record: T) -> ignorable Moved {
   require 0 <= at <= @size()
 
+  rebuilt = @fit_rings(@size() + 1)
   copies = @chain.insert(at, record)
-  @report(copies)
+  @report(copies, rebuilt)
 }
 
 pub fn RingList.push(edit self, record: T) -> ignorable Moved { @insert(@size(), record) }
@@ -70,8 +74,9 @@ pub fn RingList.push(edit self, record: T) -> ignorable Moved { @insert(@size(),
 pub fn RingList.insert_all(edit self, at: Int, records: [T]) -> ignorable Moved {
   require 0 <= at <= @size()
 
+  rebuilt = @fit_rings(@size() + records.size)
   copies = @chain.insert_all(at, records)
-  @report(copies)
+  @report(copies, rebuilt)
 }
 
 pub fn RingList.extend(edit self, records: [T]) -> ignorable Moved { @insert_all(@size(), records) }
@@ -80,7 +85,8 @@ pub fn RingList.remove(edit self, at: Int) -> ignorable Removed<T> {
   require 0 <= at < @size()
 
   (record, copies) = @chain.remove(at)
-  Removed { record, moved: @report(copies) }
+  rebuilt = @fit_rings(@size())
+  Removed { record, moved: @report(copies, rebuilt) }
 }
 
 // Removes the records from `start` up to but not including `end`.
@@ -88,9 +94,23 @@ pub fn RingList.remove_range(edit self, start: Int, end: Int) -> ignorable Moved
   require 0 <= start <= end <= @size()
 
   copies = @chain.remove_range(start, end)
-  @report(copies)
+  rebuilt = @fit_rings(@size())
+  @report(copies, rebuilt)
 }
 
-fn RingList.report(self, copies: Copies) -> Moved {
-  Moved { shifted: copies.shifted * @record_bytes, passed: copies.passed * @record_bytes }
+// Rebuilds the list if its rings don't suit `size` records, and returns how many records that
+// copied. It's called before an insertion and after a removal, when there are fewer to copy.
+fn RingList.fit_rings(edit self, size: Size) -> Size {
+  bits = sizing.ring_bits(@chain.bits, size)
+  if bits == @chain.bits { return 0 }
+  @chain.rebuild(bits)
+  @size()
+}
+
+fn RingList.report(self, copies: Copies, rebuilt: Size) -> Moved {
+  Moved {
+    shifted: copies.shifted * @record_bytes,
+    passed: copies.passed * @record_bytes,
+    rebuilt: rebuilt * @record_bytes,
+  }
 }

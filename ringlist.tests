@@ -51,3 +51,104 @@ test "a removed range leaves the records on both sides" {
   expect list.remove_range(0, 5) == Moved {}
   expect list.is_empty()
 }
+
+test "the rings grow and shrink with the list, and a rebuild is reported" {
+  var list = numbered(64)
+  expect list.ring_size() == 16
+  expect list.push(64) == Moved { rebuilt: 64 * 8 }
+  expect list.ring_size() == 32
+  expect list.extend(numbers(65, 5000)) == Moved { rebuilt: 65 * 8 }
+  expect list.ring_size() == 256 and list.list() == numbers(0, 5000)
+  expect list.remove_range(10, 5000) == Moved { rebuilt: 10 * 8 }
+  expect list.ring_size() == 16 and list.list() == numbers(0, 10)
+}
+
+// Counts the rebuilds as one record is inserted and removed in turn.
+fn rebuilds_when_alternating(list: RingList<Int>, inserts_first: Bool) -> Int {
+  var edited = copy list, rebuilds = 0
+  for step in 0..6 {
+    is_insertion = (step % 2 == 0) == inserts_first
+    moved = if is_insertion { edited.insert(0, -1) } else { edited.remove(0).moved }
+    rebuilds += Int(moved.rebuilt > 0)
+  }
+
+  rebuilds
+}
+
+test "alternating an insertion and a removal rebuilds at most once, at any size" {
+  inserts_first = each(true, false)
+  var list = numbered(1), total = 0
+  for step in 0..2200 {
+    rebuilds = rebuilds_when_alternating(list, inserts_first)
+    expect rebuilds <= 1
+    total += rebuilds
+    if step < 1100 { list.push(step) } else { list.remove(0) }
+  }
+
+  // Inserting first meets three limits as the list grows, and removing first three as it shrinks.
+  expect total == 3
+}
+
+// A u16 picks a position or a length, and is scaled to fit the list.
+type Step =
+  | insert(u16)
+  | remove(u16)
+  | overwrite(u16)
+  | insert_few(u16, u8)
+  | insert_many(u16, u16)
+  | remove_few(u16, u8)
+  | remove_many(u16, u16)
+  | read_range(u16, u16)
+
+// Takes the same step in both lists. Each new record is `next` or above, so no two are alike.
+fn take_step(edit list: RingList<Int>, edit plain: List<Int>, step: Step, next: Int) {
+  match step {
+    :insert(pick) => {
+      at = pick % (plain.size + 1)
+      list.insert(at, next)
+      plain.insert(at, next)
+    }
+    :remove(pick) => if not plain.is_empty() {
+      at = pick % plain.size
+      expect list.remove(at).record == plain.remove(at)
+    }
+    :overwrite(at) => {
+      if edit list.get(at) is some(record) { record = next }
+      if at < plain.size { plain[at] = next }
+    }
+    :insert_few(pick, count) =>
+      insert_range(edit list, edit plain, pick, numbers(next, next + count))
+    :insert_many(pick, count) =>
+      insert_range(edit list, edit plain, pick, numbers(next, next + count % 2000))
+    :remove_few(pick, count) => remove_range(edit list, edit plain, pick, count)
+    :remove_many(pick, count) => remove_range(edit list, edit plain, pick, count)
+    :read_range(pick, count) => {
+      start = pick % (plain.size + 1)
+      end = min(start + count, plain.size)
+      expect list.slices_in(start, end).map(slice => slice.list()).flatten() == plain[start..end]
+    }
+  }
+}
+
+fn insert_range(edit list: RingList<Int>, edit plain: List<Int>, pick: Int, records: List<Int>) {
+  at = pick % (plain.size + 1)
+  list.insert_all(at, records)
+  plain.replace_range(at, at, records)
+}
+
+fn remove_range(edit list: RingList<Int>, edit plain: List<Int>, pick: Int, count: Int) {
+  start = pick % (plain.size + 1)
+  end = min(start + count, plain.size)
+  list.remove_range(start, end)
+  plain.remove_range(start, end)
+}
+
+test "after any edits, it holds what a plain list does" (steps: List<Step>) {
+  var list = RingList<Int>.new(record_bytes: 8), plain = List<Int>()
+  for index, step in steps {
+    take_step(edit list, edit plain, step, index * 2000)
+    expect list.size() == plain.size and list.list() == plain
+  }
+
+  for position, record in plain { expect list.get(position) == record }
+}
