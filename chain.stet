@@ -79,6 +79,12 @@ pub fn Chain.insert(edit self, at: Size, record: T) -> Copies {
   Copies { shifted, passed: last - first }
 }
 
+pub fn Chain.push(edit self, record: T) {
+  if @ring_of(@size) == @rings.size { @reserve(@size + 1, record) }
+  @rings[@ring_of(@size)].at(@size) = record
+  @size += 1
+}
+
 pub fn Chain.remove(edit self, at: Size) -> (T, Copies) {
   require at < @size
 
@@ -184,7 +190,11 @@ fn Chain.slide(edit self, front_end: Size, back_start: Size, distance: Int) -> C
     // A ring has to make room before its neighbor passes records to it.
     for step in 0..=last - first {
       index = if distance > 0 { last - step } else { first + step }
-      copies.add(@slide_ring(index, front_end, back_start, distance))
+      if first < index < last {
+        copies.passed += @turn_full_ring(index, distance)
+      } else {
+        copies.add(@slide_ring(index, front_end, back_start, distance))
+      }
     }
   }
 
@@ -192,7 +202,20 @@ fn Chain.slide(edit self, front_end: Size, back_start: Size, distance: Int) -> C
   copies
 }
 
-// Does one ring's part of a slide. Only the first ring can have a front, so the others just turn.
+// Does the part of a slide for a ring that's wholly in the back, and returns how many records it
+// passed on. Most rings are, so this is the hot path.
+inline fn Chain.turn_full_ring(edit self, index: Size, distance: Int) -> Size {
+  count = distance.abs()
+  leaving = if distance > 0 { -count } else { 0 }
+  @rings.edit_two(index, index + distance.sign(), (edit ring, edit neighbor) => {
+    neighbor.copy_from(leaving + distance, ring, leaving, count)
+    ring.turn(distance)
+  })
+
+  count
+}
+
+// Does the part of a slide for the back's first or last ring, which may be only partly in it.
 fn Chain.slide_ring(
   edit self,
   index: Size,

@@ -32,22 +32,37 @@ pub fn Ring.write(edit self, offset: Int, records: [T]) {
   @slots[..records.size - unwrapped].copy_from(records[unwrapped..])
 }
 
-pub fn Ring.copy_from(edit self, offset: Int, source: Ring<T>, source_offset: Int, count: Size) {
-  unwrapped = source.run(source_offset, count)
-  @write(offset, unwrapped)
-  @write(offset + unwrapped.size, source.slots[..count - unwrapped.size])
+pub inline fn Ring.copy_from(
+  edit self,
+  offset: Int,
+  source: Ring<T>,
+  source_offset: Int,
+  count: Size,
+) {
+  var done = 0
+  while done < count {
+    decreases count - done
+
+    target = @slot(offset + done)
+    piece = source.run(source_offset + done, min(count - done, @size() - target))
+    @slots[target..target + piece.size].copy_from(piece)
+    done += piece.size
+  }
 }
+
+// Adds `distance` to every record's offset, without copying any.
+pub fn Ring.turn(edit self, distance: Int) { @head = @slot(-distance) }
 
 // Adds a record at the front of a full ring, and returns the one that falls off its back.
 pub fn Ring.push_front(edit self, record: T) -> T {
-  @head = @slot(-1)
+  @turn(1)
   replace(edit @slots[@head], record)
 }
 
 // Adds a record at the back of a full ring, and returns the one that falls off its front.
 pub fn Ring.push_back(edit self, record: T) -> T {
   first = replace(edit @slots[@head], record)
-  @head = @slot(1)
+  @turn(-1)
   first
 }
 
@@ -60,7 +75,7 @@ pub fn Ring.slide(edit self, front: Size, start: Size, count: Size, distance: In
 
   if count <= front { return @shift(start, count, distance) }
   copied = @shift(0, front, -distance)
-  @head = @slot(-distance)
+  @turn(distance)
   copied
 }
 

@@ -68,7 +68,11 @@ pub fn RingList.insert(edit self, at: Int, record: T) -> ignorable Moved {
   @report(copies, rebuilt)
 }
 
-pub fn RingList.push(edit self, record: T) -> ignorable Moved { @insert(@size(), record) }
+pub fn RingList.push(edit self, record: T) -> ignorable Moved {
+  rebuilt = @fit_rings(@size() + 1)
+  @chain.push(record)
+  @report(Copies {}, rebuilt)
+}
 
 // Inserts records in order, so that the first one's position is `at`.
 pub fn RingList.insert_all(edit self, at: Int, records: [T]) -> ignorable Moved {
