@@ -112,7 +112,7 @@ pub fn Chain.insert_all(edit self, at: Size, records: [T]) -> Copies {
   require at <= @size
 
   filler = records.first() else return Copies {}
-  whole_rings = records.size >> @bits
+  whole_rings = @whole_rings_for(records.size, back_size: @size - at)
   in_whole_rings = whole_rings << @bits
   distance = records.size - in_whole_rings
 
@@ -120,6 +120,7 @@ pub fn Chain.insert_all(edit self, at: Size, records: [T]) -> Copies {
   @reserve(@size + distance, filler)
   copies.add(@slide(front_end: at, back_start: at + in_whole_rings, distance))
   @write(at, records)
+  @free_unused_rings()
   copies
 }
 
@@ -127,10 +128,25 @@ pub fn Chain.insert_all(edit self, at: Size, records: [T]) -> Copies {
 pub fn Chain.remove_range(edit self, start: Size, end: Size) -> Copies {
   require start <= end <= @size
 
-  var copies = @slide(front_end: start, back_start: end, distance: -@offset_of(end - start))
-  copies.shifted += @close_rings(start, (end - start) >> @bits)
+  if start == end { return Copies {} }
+  whole_rings = @whole_rings_for(end - start, back_size: @size - end)
+  distance = (whole_rings << @bits) - (end - start)
+
+  filler = @rings[0].at(0)
+  @reserve(@size + distance, filler)
+  var copies = @slide(front_end: start, back_start: end, distance)
+  copies.shifted += @close_rings(start, whole_rings)
   @free_unused_rings()
   copies
+}
+
+// Returns how many whole rings to add or drop for a range of `count` records that has `back_size`
+// records after it. The difference is passed through every later ring, so for a range that nearly
+// fills its last ring, it's cheaper to round up and pass the rest the other way. That can cost up
+// to a ring's worth of extra copies at the edit, so it's only done if it saves as many.
+fn Chain.whole_rings_for(self, count: Size, back_size: Size) -> Size {
+  saved_in_each_ring = 2 * @offset_of(count) - @ring_size()
+  (count >> @bits) + Int(saved_in_each_ring * (back_size >> @bits) >= @ring_size())
 }
 
 // Copies every record to rings of another size. Each old ring is freed as soon as it's been

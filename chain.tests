@@ -102,8 +102,25 @@ test "the slices of every range hold its records, in at most two pieces for each
   }
 }
 
+// How far the records after a range slide, with rings of 8. It's negative if the range is rounded
+// up to whole rings.
+fn remainder(count: Int, back_size: Int) -> Int {
+  is_rounded_up = match count % 8 {
+    5 => back_size >= 32
+    6 | 7 => back_size >= 16
+    else => false
+  }
+
+  if is_rounded_up { count % 8 - 8 } else { count % 8 }
+}
+
+// How many of the positions from `start` to `end` are in another ring after moving by `distance`.
+fn crossings(start: Int, end: Int, distance: Int) -> Int {
+  numbers(start, end).count(position => (position + distance).floor_div(8) != position / 8)
+}
+
 test "every range insertion gives what a plain list would" {
-  size = each(0..=26)
+  size = each(0..=42)
   before = numbered(3, size, each(0, 3))
   for at in 0..=size {
     for count in 0..=18 {
@@ -111,25 +128,31 @@ test "every range insertion gives what a plain list would" {
       records = numbers(100, 100 + count)
       copies = chain.insert_all(at, records)
       expect contents(chain) == numbers(0, at) + records + numbers(at, size)
-      expect chain.rings.size == chain.size.ceil_div(8)
 
-      // The records that are pushed out of the ring are on neither side.
-      if 0 < count < 8 {
-        expect copies == observed(before, chain)
-        expect copies.shifted == min(at % 8, min(size - at, max(8 - count - at % 8, 0)))
-      }
-
-      if count >= 8 {
+      // Rounding up adds a ring that the slide may empty again, and that one is kept as the spare.
+      distance = remainder(count, size - at)
+      expect chain.rings.size == (size + count + max(-distance, 0)).ceil_div(8)
+      expect copies.passed == crossings(at, size, distance)
+      if distance != count {
         expect copies.shifted == min(at % 8, min(size - at, 8 - at % 8))
+      } else if count == 0 {
+        expect copies == Copies {}
+      } else {
+        // The records that are pushed out of the ring are on neither side.
+        expect copies.shifted == min(at % 8, min(size - at, max(8 - count - at % 8, 0)))
+        expect copies == observed(before, chain)
       }
 
-      expect copies.passed <= count % 8 * (size.ceil_div(8) - at / 8)
+      // Rounding up never costs more than it saves.
+      if distance < 0 {
+        expect copies.shifted + copies.passed <= crossings(at, size, count % 8)
+      }
     }
   }
 }
 
 test "every range removal gives what a plain list would" {
-  size = each(0..=34)
+  size = each(0..=42)
   before = numbered(3, size, each(0, 3))
   for start in 0..=size {
     for end in start..=size {
@@ -138,18 +161,22 @@ test "every range removal gives what a plain list would" {
       expect contents(chain) == numbers(0, start) + numbers(end, size)
       expect chain.rings.size <= chain.size.ceil_div(8) + 1
 
-      // A range that reaches the end of its ring leaves no back side there.
       count = end - start
-      if 0 < count < 8 {
-        expect copies == observed(before, chain)
-        expect copies.shifted == min(start % 8, min(size - end, max(8 - start % 8 - count, 0)))
-      }
-
-      if count >= 8 {
+      distance = remainder(count, size - end)
+      expect copies.passed == crossings(end, size, -distance)
+      if distance != count {
         expect copies.shifted == min(start % 8, min(size - end, 8 - start % 8))
+      } else if count == 0 {
+        expect copies == Copies {}
+      } else {
+        // A range that reaches the end of its ring leaves no back side there.
+        expect copies.shifted == min(start % 8, min(size - end, max(8 - start % 8 - count, 0)))
+        expect copies == observed(before, chain)
       }
 
-      expect copies.passed <= count % 8 * (size.ceil_div(8) - end / 8)
+      if distance < 0 {
+        expect copies.shifted + copies.passed <= crossings(end, size, -(count % 8))
+      }
     }
   }
 }
