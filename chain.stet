@@ -19,6 +19,8 @@ pub type Chain<T: Plain> {
   pub readonly bits: RingBits,
   pub readonly size: Size,
 }
+  claim @size <= @rings.size << @bits
+  claim every ring in @rings { ring.size() == 1 << @bits }
 
 pub fn Chain.new(bits: RingBits) -> Chain<T> { Chain { rings: [], bits, size: 0 } }
 
@@ -110,6 +112,7 @@ pub fn Chain.remove(edit self, at: Size) -> (T, Copies) {
 // the rest by sliding.
 pub fn Chain.insert_all(edit self, at: Size, records: [T]) -> Copies {
   require at <= @size
+  claim @size == old @size + records.size and @bits == old @bits
 
   filler = records.first() else return Copies {}
   whole_rings = @whole_rings_for(records.size, back_size: @size - at)
@@ -127,6 +130,7 @@ pub fn Chain.insert_all(edit self, at: Size, records: [T]) -> Copies {
 // The reverse of `insert_all`: it slides until the gap is a whole number of rings, and drops those.
 pub fn Chain.remove_range(edit self, start: Size, end: Size) -> Copies {
   require start <= end <= @size
+  claim @size == old @size - (end - start) and @bits == old @bits
 
   if start == end { return Copies {} }
   whole_rings = @whole_rings_for(end - start, back_size: @size - end)
@@ -152,10 +156,14 @@ fn Chain.whole_rings_for(self, count: Size, back_size: Size) -> Size {
 // Copies every record to rings of another size. Each old ring is freed as soon as it's been
 // copied, so that the list is never in memory twice.
 pub fn Chain.rebuild(edit self, bits: RingBits) {
+  claim @bits == bits and @size == old @size
+
   old_ring_size = @ring_size()
   size = @size
   Chain { rings, .. } = replace(edit self, Chain.new(bits))
-  for ring in take rings {
+  for index, ring in take rings {
+    invariant @bits == bits and @size == min(index * old_ring_size, size)
+
     count = min(old_ring_size, size - @size)
     unwrapped = ring.run(0, count)
     _ = @insert_all(@size, unwrapped)
@@ -198,6 +206,9 @@ fn Chain.close_rings(edit self, at: Size, count: Size) -> Size {
 // Moves the back of the list, from `back_start` on, by less than a ring, and changes the size to
 // match. The records before `front_end` keep their positions. Those in between are a gap.
 fn Chain.slide(edit self, front_end: Size, back_start: Size, distance: Int) -> Copies {
+  require @size + distance <= @rings.size << @bits
+  claim @size == old @size + distance and @bits == old @bits
+
   var copies = Copies {}
   if distance != 0 and back_start < @size {
     first = @ring_of(back_start)
@@ -284,6 +295,8 @@ fn Chain.write(edit self, at: Size, records: [T]) {
 
 // Adds rings until there's room for `size` records.
 fn Chain.reserve(edit self, size: Size, filler: T) {
+  claim size <= @rings.size << @bits
+
   while @rings.size < @rings_for(size) { @rings.push(Ring.new(@ring_size(), filler)) }
 }
 

@@ -72,6 +72,7 @@ pub fn Ring.push_back(edit self, record: T) -> T {
 pub fn Ring.slide(edit self, front: Size, start: Size, count: Size, distance: Int) -> Size {
   require front <= start, start + count <= @size()
   require count == 0 or (front <= start + distance and start + distance + count <= @size())
+  claim result == min(front, count)
 
   if count <= front { return @shift(start, count, distance) }
   copied = @shift(0, front, -distance)

@@ -62,6 +62,8 @@ pub fn RingList.list(self) -> List<T> {
 // Inserts a record, so that its position is `at`.
 pub fn RingList.insert(edit self, at: Int, record: T) -> ignorable Moved {
   require 0 <= at <= @size()
+  claim @size() == (old self).size() + 1
+  claim @was_fitted(old self, result)
 
   rebuilt = @fit_rings(@size() + 1)
   copies = @chain.insert(at, record)
@@ -69,6 +71,9 @@ pub fn RingList.insert(edit self, at: Int, record: T) -> ignorable Moved {
 }
 
 pub fn RingList.push(edit self, record: T) -> ignorable Moved {
+  claim @size() == (old self).size() + 1
+  claim @was_fitted(old self, result)
+
   rebuilt = @fit_rings(@size() + 1)
   @chain.push(record)
   @report(Copies {}, rebuilt)
@@ -77,6 +82,8 @@ pub fn RingList.push(edit self, record: T) -> ignorable Moved {
 // Inserts records in order, so that the first one's position is `at`.
 pub fn RingList.insert_all(edit self, at: Int, records: [T]) -> ignorable Moved {
   require 0 <= at <= @size()
+  claim @size() == (old self).size() + records.size
+  claim @was_fitted(old self, result)
 
   rebuilt = @fit_rings(@size() + records.size)
   copies = @chain.insert_all(at, records)
@@ -87,6 +94,8 @@ pub fn RingList.extend(edit self, records: [T]) -> ignorable Moved { @insert_all
 
 pub fn RingList.remove(edit self, at: Int) -> ignorable Removed<T> {
   require 0 <= at < @size()
+  claim @size() == (old self).size() - 1
+  claim @was_fitted(old self, result.moved)
 
   (record, copies) = @chain.remove(at)
   rebuilt = @fit_rings(@size())
@@ -96,6 +105,8 @@ pub fn RingList.remove(edit self, at: Int) -> ignorable Removed<T> {
 // Removes the records from `start` up to but not including `end`.
 pub fn RingList.remove_range(edit self, start: Int, end: Int) -> ignorable Moved {
   require 0 <= start <= end <= @size()
+  claim @size() == (old self).size() - (end - start)
+  claim @was_fitted(old self, result)
 
   copies = @chain.remove_range(start, end)
   rebuilt = @fit_rings(@size())
@@ -116,5 +127,15 @@ fn RingList.report(self, copies: Copies, rebuilt: Size) -> Moved {
     shifted: copies.shifted * @record_bytes,
     passed: copies.passed * @record_bytes,
     rebuilt: rebuilt * @record_bytes,
+  }
+}
+
+// Whether an edit left the list with rings that suit its size. It may only have changed them if the
+// old ones no longer did, and then the new ones must last until the list has doubled or halved.
+pub spec fn RingList.was_fitted(self, before: RingList<T>, moved: Moved) -> Bool {
+  if sizing.suits(before.ring_size(), @size()) {
+    @ring_size() == before.ring_size() and moved.rebuilt == 0
+  } else {
+    sizing.suits(@ring_size(), @size() / 2) and sizing.suits(@ring_size(), max(2 * @size(), 1))
   }
 }

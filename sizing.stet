@@ -5,11 +5,24 @@ import ./chain { RingBits }
 
 pub const min_bits = 4
 
-// Returns the ring size for a list that now has `size` records. It's the current one for as long as
-// that's between 2 and 8 times the square root of the size.
+// Whether a ring size is from 2 to 8 times the square root of the list's size. Rings of up to 16
+// also suit any shorter list.
+pub spec fn suits(ring_size: Int, size: Int) -> Bool {
+  4 * size <= ring_size * ring_size and (ring_size * ring_size <= 64 * size or ring_size <= 16)
+}
+
+// Returns the ring size for a list that now has `size` records.
 pub fn ring_bits(current: RingBits, size: Size) -> RingBits {
+  claim suits(1 << result, size)
+  claim (result == current) == suits(1 << current, size)
+
+  // A new ring size lasts until the list has doubled or halved.
+  claim if result != current {
+    suits(1 << result, size / 2) and suits(1 << result, max(2 * size, 1))
+  }
+
   square = 1 << (2 * current)
-  if size <= square / 4 and (size >= square / 64 or current == min_bits) { return current }
+  if size <= square / 4 and (size >= square / 64 or current <= min_bits) { return current }
 
   // Aim for the middle of the new band, so that the list has to double or halve to leave it.
   var bits: RingBits = min_bits

@@ -1,0 +1,26 @@
+// This file is only here for its proofs, so the package's users can't import it.
+import ./ringlist { RingList }
+import ./sizing
+
+// Inserts and removes a record in turn, at any positions, and counts the edits that rebuilt the
+// list.
+pub fn alternate(edit list: RingList<Int>, positions: [Int], inserts_first: Bool) -> Int {
+  claim result <= 1
+
+  spec smaller = if inserts_first { list.size() } else { list.size() - 1 }
+  var inserts = inserts_first, rebuilds = 0
+  for at in positions {
+    invariant list.size() == if inserts { smaller } else { smaller + 1 }
+    invariant rebuilds <= 1
+    invariant if rebuilds > 0 {
+      sizing.suits(list.ring_size(), smaller) and sizing.suits(list.ring_size(), smaller + 1)
+    }
+
+    ring_size = list.ring_size()
+    moved = if inserts { list.insert(at, 0) } else { list.remove(at).moved }
+    if moved.rebuilt != 0 or list.ring_size() != ring_size { rebuilds += 1 }
+    inserts = not inserts
+  }
+
+  rebuilds
+}
