@@ -89,8 +89,9 @@ test "alternating an insertion and a removal rebuilds at most once, at any size"
   expect total == 3
 }
 
-// A u16 picks a position or a length, and is scaled to fit the list.
+// A u16 picks a position or a length, and is cut down to fit the list.
 type Step =
+  | push
   | insert(u16)
   | remove(u16)
   | overwrite(u16)
@@ -103,6 +104,10 @@ type Step =
 // Takes the same step in both lists. Each new record is `next` or above, so no two are alike.
 fn take_step(edit list: RingList<Int>, edit plain: List<Int>, step: Step, next: Int) {
   match step {
+    :push => {
+      list.push(next)
+      plain.push(next)
+    }
     :insert(pick) => {
       at = pick % (plain.size + 1)
       list.insert(at, next)

@@ -1,0 +1,86 @@
+// Takes a list up to ten million records and back down to none, by random edits of every kind and
+// scale. It must match a plain list throughout, and no edit may move more than the README says.
+import random
+import ringlist { Moved, RingList }
+
+const peak_size = 10_000_000
+const record_bytes = 8
+
+type Lists { rings: RingList<Int>, plain: List<Int>, rng: random.Rng, next_record: Int = 0 }
+
+data Mismatch { what: Text }
+
+fn check(is_right: Bool, what: Str) {
+  if not is_right { fail Mismatch { what } }
+}
+
+// Picks a length of up to `limit`, with every order of magnitude equally likely.
+fn Lists.pick_length(edit self, limit: Size) -> Size {
+  scale = 1 << @rng.below(u64(limit).bit_width() + 1)
+  @rng.below(min(scale, limit) + 1)
+}
+
+fn Lists.insert(edit self, count: Size) {
+  at = @rng.below(@plain.size + 1)
+  records = List.filled_by(count, i => @next_record + i)
+  @next_record += count
+  moved = if count == 1 { @rings.insert(at, records[0]) } else { @rings.insert_all(at, records) }
+  @check_cost(moved, count, back_size: @plain.size - at, ring_size: @rings.ring_size())
+  @plain.replace_range(at, at, records)
+}
+
+fn Lists.remove(edit self, count: Size) {
+  start = @rng.below(@plain.size - count + 1)
+  end = start + count
+  ring_size = @rings.ring_size()  // A removal is made before any rebuild.
+  moved = if count == 1 { @rings.remove(start).moved } else { @rings.remove_range(start, end) }
+  @check_cost(moved, count, back_size: @plain.size - end, ring_size)
+  @plain.remove_range(start, end)
+}
+
+fn Lists.check_cost(self, moved: Moved, count: Size, back_size: Size, ring_size: Size) {
+  most_passed = count % ring_size * back_size.ceil_div(ring_size)
+  check(moved.shifted <= ring_size / 2 * record_bytes, "over half of a ring was shifted")
+  check(moved.passed <= most_passed * record_bytes, "too many records were passed on")
+  check(moved.rebuilt <= @plain.size * record_bytes, "a rebuild copied too much")
+}
+
+fn Lists.check_contents(edit self) {
+  check(@rings.size() == @plain.size, "the sizes differ")
+  var at = 0
+  for slice in @rings.slices() {
+    check(slice == @plain[at..at + slice.size], "the slice at {at} differs")
+    at += slice.size
+  }
+
+  check(at == @plain.size, "the slices end early")
+  position = @rng.below(@plain.size + 1)
+  check(@rings.get(position) == @plain.get(position), "the record at {position} differs")
+}
+
+// Makes a few edits that leave the size as it was.
+fn Lists.churn(edit self) {
+  for count in [1, @pick_length(3 * @rings.ring_size()), @rings.ring_size() - 1] {
+    @insert(count)
+    @remove(count)
+  }
+
+  @check_contents()
+}
+
+fn main() {
+  var lists = Lists { rings: RingList.new(record_bytes), plain: [], rng: random.new(2027) }
+  while lists.plain.size < peak_size {
+    count = lists.pick_length(lists.plain.size / 2 + 1)
+    lists.insert(count)
+    lists.churn()
+  }
+
+  while not lists.plain.is_empty() {
+    count = lists.pick_length(lists.plain.size / 2 + 1)
+    lists.remove(count)
+    lists.churn()
+  }
+
+  Console.print("{lists.next_record.with_commas()} records were inserted and removed.")
+}
