@@ -297,7 +297,11 @@ fn Chain.write(edit self, at: Size, records: [T]) {
 fn Chain.reserve(edit self, size: Size, filler: T) {
   claim size <= @rings.size << @bits
 
-  while @rings.size < @rings_for(size) { @rings.push(Ring.new(@ring_size(), filler)) }
+  while @rings.size < @rings_for(size) {
+    decreases @rings_for(size) - @rings.size
+
+    @rings.push(Ring.new(@ring_size(), filler))
+  }
 }
 
 // Keeps one empty ring, or edits at a ring's edge would allocate and free one each time.
