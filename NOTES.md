@@ -17,3 +17,10 @@
 4. Alternating one insertion and one deletion never rebuilds the list again and again.
 5. An edit reports the bytes that it really moved.
 6. The slices of a range hold exactly that range's records, in order.
+
+## Other rules
+- An edit of an empty range changes nothing and moves nothing.
+- A rebuild comes before an insertion and after a removal, so it copies the shorter of the two lists.
+- The list keeps at most one empty ring, and frees the rest as it shrinks. A rebuild frees each old
+  ring as it goes, so it doesn't need the list's memory twice.
+- A removed record isn't wiped from memory, though no call can read it.
