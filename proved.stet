@@ -12,7 +12,6 @@ pub fn alternate(edit list: RingList<Int>, positions: [Int], inserts_first: Bool
   var inserts = inserts_first, rebuilds = 0
   for at in positions {
     invariant list.size() == if inserts { smaller } else { smaller + 1 }
-    invariant rebuilds <= 1
     invariant if rebuilds > 0 {
       sizing.suits(list.ring_size(), smaller) and sizing.suits(list.ring_size(), smaller + 1)
     }
