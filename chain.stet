@@ -48,6 +48,8 @@ pub fn Chain.slices(self, start: Size, end: Size) -> Slices<T> {
 
 pub Slices<T: Plain> is Iterator {
   fn next(edit self) -> [T]? {
+    claim result is none or (old @next_position < @next_position <= @end and @end == old @end)
+
     if @next_position >= @end { return none }
     run = @chain.run(@next_position, @end)
     @next_position += run.size
