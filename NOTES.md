@@ -20,7 +20,7 @@
 
 ## Other rules
 - An edit of an empty range changes nothing and moves nothing.
-- A rebuild comes before an insertion and after a removal, so it copies the shorter of the two lists.
+- A rebuild comes before an insertion and after a removal, when there's less to copy.
 - The list keeps at most one empty ring, and frees the rest as it shrinks. A rebuild frees each old
   ring as it goes, so it doesn't need the list's memory twice.
 - A removed record isn't wiped from memory, though no call can read it.
