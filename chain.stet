@@ -1,6 +1,7 @@
 // A list that's stored in rings of one size. Every ring before the last record's is full, so a
 // position's high bits pick the ring and its low bits are the offset. Only `rebuild` changes
 // the ring size.
+import ./passing
 import ./ring { Ring }
 
 // Rings hold 2^bits records. The upper limit is what a list of the largest Size needs.
@@ -18,11 +19,14 @@ pub type Chain<T: Plain> {
   rings: List<Ring<T>>,
   pub readonly bits: RingBits,
   pub readonly size: Size,
+  pub readonly record_bytes: Size,  // The size of a T, which only affects the speed.
 }
   claim @size <= @rings.size << @bits
   claim every ring in @rings { ring.size() == 1 << @bits }
 
-pub fn Chain.new(bits: RingBits) -> Chain<T> { Chain { rings: [], bits, size: 0 } }
+pub fn Chain.new(bits: RingBits, record_bytes: Size) -> Chain<T> {
+  Chain { rings: [], bits, size: 0, record_bytes }
+}
 
 pub fn Chain.ring_size(self) -> Size { 1 << @bits }
 
@@ -114,7 +118,7 @@ pub fn Chain.remove(edit self, at: Size) -> (T, Copies) {
 // the rest by sliding.
 pub fn Chain.insert_all(edit self, at: Size, records: [T]) -> Copies {
   require at <= @size
-  claim @size == old @size + records.size and @bits == old @bits
+  tested claim @size == old @size + records.size and @bits == old @bits
 
   filler = records.first() else return Copies {}
   whole_rings = @whole_rings_for(records.size, back_size: @size - at)
@@ -132,7 +136,7 @@ pub fn Chain.insert_all(edit self, at: Size, records: [T]) -> Copies {
 // The reverse of `insert_all`: it slides until the gap is a whole number of rings, and drops those.
 pub fn Chain.remove_range(edit self, start: Size, end: Size) -> Copies {
   require start <= end <= @size
-  claim @size == old @size - (end - start) and @bits == old @bits
+  tested claim @size == old @size - (end - start) and @bits == old @bits
 
   if start == end { return Copies {} }
   whole_rings = @whole_rings_for(end - start, back_size: @size - end)
@@ -158,11 +162,11 @@ fn Chain.whole_rings_for(self, count: Size, back_size: Size) -> Size {
 // Copies every record to rings of another size. Each old ring is freed as soon as it's been
 // copied, so that the list is never in memory twice.
 pub fn Chain.rebuild(edit self, bits: RingBits) {
-  claim @bits == bits and @size == old @size
+  tested claim @bits == bits and @size == old @size
 
   old_ring_size = @ring_size()
   size = @size
-  Chain { rings, .. } = replace(edit self, Chain.new(bits))
+  Chain { rings, .. } = replace(edit self, Chain.new(bits, @record_bytes))
   for index, ring in take rings {
     invariant @bits == bits and @size == min(index * old_ring_size, size)
 
@@ -209,7 +213,7 @@ fn Chain.close_rings(edit self, at: Size, count: Size) -> Size {
 // match. The records before `front_end` keep their positions. Those in between are a gap.
 fn Chain.slide(edit self, front_end: Size, back_start: Size, distance: Int) -> Copies {
   require @size + distance <= @rings.size << @bits
-  claim @size == old @size + distance and @bits == old @bits
+  tested claim @size == old @size + distance and @bits == old @bits
 
   var copies = Copies {}
   if distance != 0 and back_start < @size {
@@ -217,31 +221,18 @@ fn Chain.slide(edit self, front_end: Size, back_start: Size, distance: Int) -> C
     last = @ring_of(@size - 1)
 
     // A ring has to make room before its neighbor passes records to it.
-    for step in 0..=last - first {
-      index = if distance > 0 { last - step } else { first + step }
-      if first < index < last {
-        copies.passed += @turn_full_ring(index, distance)
-      } else {
-        copies.add(@slide_ring(index, front_end, back_start, distance))
-      }
+    (leading, trailing) = if distance > 0 { (last, first) } else { (first, last) }
+    copies = @slide_ring(leading, front_end, back_start, distance)
+    if first < last {
+      row = min(leading, trailing + 1)
+      passing.pass_along(edit @rings[row..row + last - first], distance, @record_bytes)
+      copies.passed += (last - first - 1) * distance.abs()
+      copies.add(@slide_ring(trailing, front_end, back_start, distance))
     }
   }
 
   @size += distance
   copies
-}
-
-// Does the part of a slide for a ring that's wholly in the back, and returns how many records it
-// passed on. Most rings are, so this is the hot path.
-inline fn Chain.turn_full_ring(edit self, index: Size, distance: Int) -> Size {
-  count = distance.abs()
-  leaving = if distance > 0 { -count } else { 0 }
-  @rings.edit_two(index, index + distance.sign(), (edit ring, edit neighbor) => {
-    neighbor.copy_from(leaving + distance, ring, leaving, count)
-    ring.turn(distance)
-  })
-
-  count
 }
 
 // Does the part of a slide for the back's first or last ring, which may be only partly in it.
@@ -297,7 +288,7 @@ fn Chain.write(edit self, at: Size, records: [T]) {
 
 // Adds rings until there's room for `size` records.
 fn Chain.reserve(edit self, size: Size, filler: T) {
-  claim size <= @rings.size << @bits
+  tested claim size <= @rings.size << @bits
 
   while @rings.size < @rings_for(size) {
     decreases @rings_for(size) - @rings.size

@@ -23,6 +23,15 @@ pub fn Ring.run(self, offset: Int, count: Size) -> [T] {
   @slots[@slot(offset)..].first_items(count)
 }
 
+// Asks for `count` records from `offset` on to be cached. A cache line holds `line` of them.
+pub inline fn Ring.prefetch(self, offset: Int, count: Size, line: Size) {
+  require line > 0
+
+  start = @slot(offset)
+  for slot in start..start + count by line { @slots.prefetch(slot) }
+  @slots.prefetch(start + count - 1)
+}
+
 pub fn Ring.write(edit self, offset: Int, records: [T]) {
   require records.size <= @size()
 
@@ -39,6 +48,13 @@ pub inline fn Ring.copy_from(
   source_offset: Int,
   count: Size,
 ) {
+  // Usually neither side wraps around.
+  to = @slot(offset)
+  from = source.slot(source_offset)
+  if count <= @size() - to and count <= source.size() - from {
+    return @slots[to..to + count].copy_from(source.slots[from..from + count])
+  }
+
   var done = 0
   while done < count {
     decreases count - done

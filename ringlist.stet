@@ -26,9 +26,10 @@ pub data Removed<T: Plain> { record: T, moved: Moved }
 // An iterator whose items are slices of a list's own memory.
 pub type Slices<T: Plain> = chain.Slices<T>
 
-// `record_bytes` is the size of a T. It's only used to report what each edit moved.
+// `record_bytes` is the size of a T. It's used to report what each edit moved, and to plan long
+// copies. A wrong one can't change what the list holds.
 pub fn RingList.new(record_bytes: Size) -> RingList<T> {
-  RingList { chain: Chain.new(sizing.min_bits), record_bytes }
+  RingList { chain: Chain.new(sizing.min_bits, record_bytes), record_bytes }
 }
 
 pub fn RingList.size(self) -> Size { @chain.size }

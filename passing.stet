@@ -1,0 +1,96 @@
+// Passes records along a row of full rings, which is where a range edit spends most of its time.
+// In a long list that's limited by how fast memory can be read, so the copies are ordered to keep
+// several reads under way at once. The constants were chosen by timing bench/sessions.stet.
+import ./ring { Ring }
+
+const line_bytes = 64
+
+// A row of up to this size is probably in the processor's cache already.
+const cached_bytes = 1 << 20
+
+// A short pass asks for the first lines of a ring that it will soon reach.
+const rings_ahead = 6
+const lines_ahead = 16
+
+// A long one works in tiles.
+const long_pass_lines = 64
+const tile_rings = 8
+const tile_lines = 16
+
+// Moves each ring's records by `distance`, so that some go to its neighbor. The ring at the leading
+// end only receives, and must have made room already. `record_bytes` only affects the speed.
+pub fn pass_along<T: Plain>(edit rings: [Ring<T>], distance: Int, record_bytes: Size) {
+  require not rings.is_empty(), 0 < distance.abs() < rings[0].size()
+
+  bytes = max(record_bytes, 1)
+  line = max(line_bytes / bytes, 1)
+  if rings.size * rings[0].size() <= cached_bytes / bytes {
+    pass_in_turn(edit rings, distance)
+  } else if distance.abs() < long_pass_lines * line {
+    pass_with_prefetch(edit rings, distance, line)
+  } else {
+    pass_in_tiles(edit rings, distance, tile_lines * line)
+  }
+}
+
+// Returns the index of the ring that's `place` rings behind the leading one. A ring has to make
+// room before its neighbor passes records to it, so they take their turns in this order.
+inline fn behind_leader(place: Int, ring_count: Size, distance: Int) -> Int {
+  if distance > 0 { ring_count - 1 - place } else { place }
+}
+
+// The offset of the first record that leaves a ring.
+inline fn first_leaving(distance: Int) -> Int { min(-distance, 0) }
+
+// Copies the records that leave a ring to its neighbor, and turns it.
+inline fn hand_over<T: Plain>(edit rings: [Ring<T>], index: Int, distance: Int) {
+  leaving = first_leaving(distance)
+  rings.edit_two(index, index + distance.sign(), (edit ring, edit neighbor) => {
+    neighbor.copy_from(leaving + distance, ring, leaving, distance.abs())
+    ring.turn(distance)
+  })
+}
+
+fn pass_in_turn<T: Plain>(edit rings: [Ring<T>], distance: Int) {
+  for place in 1..rings.size {
+    hand_over(edit rings, behind_leader(place, rings.size, distance), distance)
+  }
+}
+
+// The processor can't foresee where each ring's records start, so they're asked for in advance.
+fn pass_with_prefetch<T: Plain>(edit rings: [Ring<T>], distance: Int, line: Size) {
+  wanted = min(distance.abs(), lines_ahead * line)
+  for place in 1..rings.size {
+    if rings.get(behind_leader(place + rings_ahead, rings.size, distance)) is some(later) {
+      later.prefetch(first_leaving(distance), wanted, line)
+    }
+
+    hand_over(edit rings, behind_leader(place, rings.size, distance), distance)
+  }
+}
+
+// Takes a few rings at a time, and passes `width` records through all of them before the next
+// `width`. The processor then reads ahead in each of those rings at once.
+fn pass_in_tiles<T: Plain>(edit rings: [Ring<T>], distance: Int, width: Size) {
+  require width > 0
+
+  count = distance.abs()
+  arriving = first_leaving(distance) + distance
+  for start in 1..rings.size by tile_rings {
+    end = min(start + tile_rings, rings.size)
+
+    // Once a ring has turned, its leaving records are in the very slots that the arrivals need.
+    for place in start..end {
+      rings[behind_leader(place, rings.size, distance)].turn(distance)
+    }
+
+    for done in 0..count by width {
+      for place in start..end {
+        index = behind_leader(place, rings.size, distance)
+        rings.edit_two(index, index + distance.sign(), (edit ring, edit neighbor) => {
+          neighbor.copy_from(arriving + done, ring, arriving + done, min(width, count - done))
+        })
+      }
+    }
+  }
+}

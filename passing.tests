@@ -1,0 +1,59 @@
+// The plain version, which passes one record at a time.
+fn plain_pass_along(edit rings: [Ring<Int>], distance: Int) {
+  size = rings[0].size()
+  if distance > 0 {
+    for index in reverse 0..rings.size - 1 {
+      for k in 0..distance {
+        rings[index + 1].at(k) = rings[index].at(size - distance + k)
+      }
+
+      rings[index].turn(distance)
+    }
+  } else {
+    for index in 1..rings.size {
+      for k in 0..-distance {
+        rings[index - 1].at(size + distance + k) = rings[index].at(k)
+      }
+
+      rings[index].turn(distance)
+    }
+  }
+}
+
+// Rings in which no two records are alike. Each one's head is `turn` slots from the one before's.
+fn numbered(ring_count: Size, ring_size: Size, turn: Int) -> List<Ring<Int>> {
+  List.filled_by(ring_count, index => {
+    var ring = Ring.new(ring_size, 0)
+    ring.turn(index * turn)
+    for offset in 0..ring_size { ring.at(offset) = index * ring_size + offset }
+    ring
+  })
+}
+
+// Rings are equal only if their heads and all their slots are.
+fn expect_same_as_plain(before: List<Ring<Int>>, distance: Int, record_bytes: Size) {
+  var fast = copy before, plain = copy before
+  pass_along(edit fast, distance, record_bytes)
+  plain_pass_along(edit plain, distance)
+  expect fast == plain
+}
+
+// A large `record_bytes` makes a small row take the paths that are meant for a large one.
+test "every distance gives the plain version's rings, whatever size the records are said to be" {
+  before = numbered(each(1, 2, 8, 9, 10, 19), 128, each(0, 37))
+  record_bytes = each(0, 8, 1 << 14, 1 << 56)
+  for count in 1..128 {
+    expect_same_as_plain(before, count, record_bytes)
+    expect_same_as_plain(before, -count, record_bytes)
+  }
+}
+
+test "a row that's too large for the cache gives the plain version's rings" {
+  before = numbered(130, 1024, 777)
+  expect_same_as_plain(before, each(1, -1) * each(1, 50, 511, 512, 1023), record_bytes: 8)
+}
+
+test "generated rows give the plain version's rings" (rings: u8, turn: u8, pick: i8, scale: u8) {
+  distance = if pick == 0 { 255 } else { Int(pick) }
+  expect_same_as_plain(numbered(1 + rings % 70, 256, turn), distance, 1 << (scale % 24))
+}
