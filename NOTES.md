@@ -3,9 +3,9 @@
 ## Open questions
 - **Which bytes count as moved?** SPEC.md doesn't say. We count each copy of a record that was
   already in the list. Writing the new records, filling a new ring and rearranging the table of
-  rings aren't counted.
+  rings aren't counted, and a record that's held aside on its way to the next ring counts once.
 - **Who says how large a record is?** A package can't measure its user's type, so the user gives
-  the size when making a list. It's used only in the reports.
+  the size when making a list. It's used in the reports, and to plan long copies.
 - **Does "one insertion and one deletion" cover ranges?** We take it to mean single records. Ranges
   can rebuild each time, but only if each of them at least doubles or halves the list.
 

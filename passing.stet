@@ -1,6 +1,7 @@
 // Passes records along a row of full rings, which is where a range edit spends most of its time.
 // In a long list that's limited by how fast memory can be read, so the copies are ordered to keep
 // several reads under way at once. The constants were chosen by timing bench/sessions.stet.
+import parallel
 import ./ring { Ring }
 
 const line_bytes = 64
@@ -17,12 +18,66 @@ const long_pass_lines = 64
 const tile_rings = 8
 const tile_lines = 16
 
+// Other cores take time to wake, and leave the records in their caches and not the caller's. So
+// they only pay for a row that's much too large to be cached, and a pass that copies a lot.
+const shared_row_bytes = 16 << 20
+const shared_pass_bytes = 512 << 10
+
+// A part has enough rings that holding back one ring's records costs little.
+const part_rings = 24
+const max_parts = 8
+
 // Moves each ring's records by `distance`, so that some go to its neighbor. The ring at the leading
 // end only receives, and must have made room already. `record_bytes` only affects the speed.
 pub fn pass_along<T: Plain>(edit rings: [Ring<T>], distance: Int, record_bytes: Size) {
   require not rings.is_empty(), 0 < distance.abs() < rings[0].size()
 
   bytes = max(record_bytes, 1)
+  is_shared = rings.size >= 2 * part_rings
+    and rings.size * rings[0].size() >= shared_row_bytes / bytes
+    and rings.size * distance.abs() >= shared_pass_bytes / bytes
+  if is_shared {
+    pass_in_parts(edit rings, distance, bytes)
+  } else {
+    pass_on_one_core(edit rings, distance, bytes)
+  }
+}
+
+// Cuts the row into parts for several cores. A part can't write to the next one, so it holds back
+// the records that leave it, and those are delivered once every part has made room.
+fn pass_in_parts<T: Plain>(edit rings: [Ring<T>], distance: Int, bytes: Size) {
+  count = distance.abs()
+  leaving = first_leaving(distance)
+  part_size = max(rings.size.ceil_div(max_parts), part_rings)
+  parts = rings.size.ceil_div(part_size)
+  leading_part = behind_leader(0, parts, distance)
+
+  // The room is reserved here, since a core that allocates gets a heap of its own.
+  var held = List.filled(parts, List<T>())
+  for part, edit records in held {
+    if part != leading_part { records.reserve_exact(count) }
+  }
+
+  parallel.each_index(parts, part => {
+    edit row = rings.chunk_up_to(part, part_size)
+    if part != leading_part {
+      edit leader = row[behind_leader(0, row.size, distance)]
+      leader.append_to(edit held[part], leaving, count)
+      leader.turn(distance)
+    }
+
+    pass_on_one_core(edit row, distance, bytes)
+  })
+
+  for part, records in held {
+    if part != leading_part {
+      receiver = if distance > 0 { (part + 1) * part_size } else { part * part_size - 1 }
+      rings[receiver].write(leaving + distance, records)
+    }
+  }
+}
+
+fn pass_on_one_core<T: Plain>(edit rings: [Ring<T>], distance: Int, bytes: Size) {
   line = max(line_bytes / bytes, 1)
   if rings.size * rings[0].size() <= cached_bytes / bytes {
     pass_in_turn(edit rings, distance)

@@ -53,7 +53,14 @@ test "a row that's too large for the cache gives the plain version's rings" {
   expect_same_as_plain(before, each(1, -1) * each(1, 50, 511, 512, 1023), record_bytes: 8)
 }
 
+// The rows are just too short to share, and then have a full last part, one of a single ring, and
+// as many parts as there can be. test/large.stet runs the parts on real threads.
+test "a row that's shared among cores gives the plain version's rings" {
+  before = numbered(each(47, 48, 49, 72, 192, 193, 250), 128, each(0, 37))
+  expect_same_as_plain(before, each(1, -1) * each(1, 63, 64, 127), record_bytes: 1 << 20)
+}
+
 test "generated rows give the plain version's rings" (rings: u8, turn: u8, pick: i8, scale: u8) {
   distance = if pick == 0 { 255 } else { Int(pick) }
-  expect_same_as_plain(numbered(1 + rings % 70, 256, turn), distance, 1 << (scale % 24))
+  expect_same_as_plain(numbered(1 + rings % 100, 256, turn), distance, 1 << (scale % 24))
 }

@@ -23,6 +23,13 @@ pub fn Ring.run(self, offset: Int, count: Size) -> [T] {
   @slots[@slot(offset)..].first_items(count)
 }
 
+// Copies `count` records from `offset` on to the end of a list.
+pub fn Ring.append_to(self, edit list: List<T>, offset: Int, count: Size) {
+  unwrapped = @run(offset, count)
+  list.extend(unwrapped)
+  list.extend(@run(offset + unwrapped.size, count - unwrapped.size))
+}
+
 // Asks for `count` records from `offset` on to be cached. A cache line holds `line` of them.
 pub inline fn Ring.prefetch(self, offset: Int, count: Size, line: Size) {
   require line > 0
