@@ -77,8 +77,8 @@ pub fn Chain.insert(edit self, at: Size, record: T) -> Copies {
   end = if first == last { @offset_of(@size) } else { @ring_size() - 1 }
 
   // The last ring has room, so what falls off its back is only a stale record.
-  var carried = @rings[first].at(-1)
-  for edit ring in @rings[first + 1..last + 1] { carried = ring.push_front(carried) }
+  carried = @rings[first].at(-1)
+  _ = passing.pass_one_forward(edit @rings[first + 1..last + 1], carried)
 
   edit ring = @rings[first]
   shifted = ring.slide(front: offset, start: offset, count: end - offset, distance: 1)
@@ -103,8 +103,7 @@ pub fn Chain.remove(edit self, at: Size) -> (T, Copies) {
   record = @rings[first].at(offset)
 
   // The last ring's back is left vacant, so any record will do for it.
-  var carried = record
-  for edit ring in reverse @rings[first + 1..last + 1] { carried = ring.push_back(carried) }
+  carried = passing.pass_one_back(edit @rings[first + 1..last + 1], record)
 
   edit ring = @rings[first]
   shifted = ring.slide(front: offset, start: offset + 1, count: end - offset, distance: -1)

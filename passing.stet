@@ -1,4 +1,4 @@
-// Passes records along a row of full rings, which is where a range edit spends most of its time.
+// Passes records along a row of full rings, which is where an edit spends most of its time.
 // In a long list that's limited by how fast memory can be read, so the copies are ordered to keep
 // several reads under way at once. The constants were chosen by timing bench/sessions.stet.
 import parallel
@@ -26,6 +26,38 @@ const shared_pass_bytes = 512 << 10
 // A part has enough rings that holding back one ring's records costs little.
 const part_rings = 24
 const max_parts = 8
+
+// A single record's pass asks for the one that it will meet this many rings later. The slots that
+// it visits in a shorter row stay in the cache from one edit to the next.
+const single_rings_ahead = 24
+const cached_rings = 512
+
+// Adds a record at the front of the first ring, and what falls off each ring's back at the front of
+// the next. Returns what falls off the last.
+pub inline fn pass_one_forward<T: Plain>(edit rings: [Ring<T>], record: T) -> T {
+  var carried = record
+  prefetching = if rings.size > cached_rings { rings.size - single_rings_ahead } else { 0 }
+  for index in 0..prefetching {
+    rings[index + single_rings_ahead].prefetch_one(-1)
+    carried = rings[index].push_front(carried)
+  }
+
+  for edit ring in rings[prefetching..] { carried = ring.push_front(carried) }
+  carried
+}
+
+// The reverse of `pass_one_forward`, which starts at the back of the last ring.
+pub inline fn pass_one_back<T: Plain>(edit rings: [Ring<T>], record: T) -> T {
+  var carried = record
+  rest = if rings.size > cached_rings { single_rings_ahead } else { rings.size }
+  for index in reverse rest..rings.size {
+    rings[index - single_rings_ahead].prefetch_one(0)
+    carried = rings[index].push_back(carried)
+  }
+
+  for edit ring in reverse rings[..rest] { carried = ring.push_back(carried) }
+  carried
+}
 
 // Moves each ring's records by `distance`, so that some go to its neighbor. The ring at the leading
 // end only receives, and must have made room already. `record_bytes` only affects the speed.

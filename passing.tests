@@ -64,3 +64,12 @@ test "generated rows give the plain version's rings" (rings: u8, turn: u8, pick:
   distance = if pick == 0 { 255 } else { Int(pick) }
   expect_same_as_plain(numbered(1 + rings % 100, 256, turn), distance, 1 << (scale % 24))
 }
+
+test "a single record passes through a row of any length as it would through a plain list" {
+  count = each(0, 1, 2, 24, 25, 512, 513, 514, 700)
+  var rings = numbered(count, 4, 1)
+  expect pass_one_forward(edit rings, -1) == 4 * count - 1
+  for position in 0..4 * count { expect rings[position / 4].at(position) == position - 1 }
+  expect pass_one_back(edit rings, 4 * count - 1) == -1
+  expect rings == numbered(count, 4, 1)
+}

@@ -30,6 +30,8 @@ pub fn Ring.append_to(self, edit list: List<T>, offset: Int, count: Size) {
   list.extend(@run(offset + unwrapped.size, count - unwrapped.size))
 }
 
+pub inline fn Ring.prefetch_one(self, offset: Int) { @slots.prefetch(@slot(offset)) }
+
 // Asks for `count` records from `offset` on to be cached. A cache line holds `line` of them.
 pub inline fn Ring.prefetch(self, offset: Int, count: Size, line: Size) {
   require line > 0
