@@ -1,6 +1,7 @@
 // A list that's stored in rings of one size. Every ring before the last record's is full, so a
 // position's high bits pick the ring and its low bits are the offset. Only `rebuild` changes
 // the ring size.
+import hint
 import ./passing
 import ./ring { Ring }
 
@@ -70,7 +71,7 @@ fn Chain.run(self, start: Size, end: Size) -> [T] {
 pub fn Chain.insert(edit self, at: Size, record: T) -> Copies {
   require at <= @size
 
-  @reserve(@size + 1, record)
+  if @ring_of(@size) == @rings.size { @reserve(@size + 1, record) }
   first = @ring_of(at)
   last = @ring_of(@size)
   offset = @offset_of(at)
@@ -87,7 +88,7 @@ pub fn Chain.insert(edit self, at: Size, record: T) -> Copies {
   Copies { shifted, passed: last - first }
 }
 
-pub fn Chain.push(edit self, record: T) {
+pub inline fn Chain.push(edit self, record: T) {
   if @ring_of(@size) == @rings.size { @reserve(@size + 1, record) }
   @rings[@ring_of(@size)].at(@size) = record
   @size += 1
@@ -163,6 +164,7 @@ fn Chain.whole_rings_for(self, count: Size, back_size: Size) -> Size {
 pub fn Chain.rebuild(edit self, bits: RingBits) {
   tested claim @bits == bits and @size == old @size
 
+  hint.no_inline()
   old_ring_size = @ring_size()
   size = @size
   Chain { rings, .. } = replace(edit self, Chain.new(bits, @record_bytes))

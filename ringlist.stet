@@ -71,7 +71,7 @@ pub fn RingList.insert(edit self, at: Int, record: T) -> ignorable Moved {
   @report(copies, rebuilt)
 }
 
-pub fn RingList.push(edit self, record: T) -> ignorable Moved {
+pub inline fn RingList.push(edit self, record: T) -> ignorable Moved {
   claim @size() == (old self).size() + 1
   claim @was_fitted(old self, result)
 
@@ -116,10 +116,9 @@ pub fn RingList.remove_range(edit self, start: Int, end: Int) -> ignorable Moved
 
 // Rebuilds the list if its rings don't suit `size` records, and returns how many records that
 // copied. It's called before an insertion and after a removal, when there are fewer to copy.
-fn RingList.fit_rings(edit self, size: Size) -> Size {
-  bits = sizing.ring_bits(@chain.bits, size)
-  if bits == @chain.bits { return 0 }
-  @chain.rebuild(bits)
+inline fn RingList.fit_rings(edit self, size: Size) -> Size {
+  if sizing.can_keep(@chain.bits, size) { return 0 }
+  @chain.rebuild(sizing.ring_bits(@chain.bits, size))
   @size()
 }
 

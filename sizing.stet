@@ -11,6 +11,12 @@ pub spec fn suits(ring_size: Int, size: Int) -> Bool {
   4 * size <= ring_size * ring_size and (ring_size * ring_size <= 64 * size or ring_size <= 16)
 }
 
+// Every edit asks this, so it's kept apart from the rare choice of a new size.
+pub inline fn can_keep(bits: RingBits, size: Size) -> Bool {
+  square = 1 << (2 * bits)
+  size <= square / 4 and (size >= square / 64 or bits <= min_bits)
+}
+
 // Returns the ring size for a list that now has `size` records.
 pub fn ring_bits(current: RingBits, size: Size) -> RingBits {
   claim suits(1 << result, size)
@@ -21,8 +27,7 @@ pub fn ring_bits(current: RingBits, size: Size) -> RingBits {
     suits(1 << result, size / 2) and suits(1 << result, max(2 * size, 1))
   }
 
-  square = 1 << (2 * current)
-  if size <= square / 4 and (size >= square / 64 or current <= min_bits) { return current }
+  if can_keep(current, size) { return current }
 
   // Aim for the middle of the new band, so that the list has to double or halve to leave it.
   var bits: RingBits = min_bits
