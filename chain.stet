@@ -118,7 +118,7 @@ pub fn Chain.remove(edit self, at: Size) -> (T, Copies) {
 // the rest by sliding.
 pub fn Chain.insert_all(edit self, at: Size, records: [T]) -> Copies {
   require at <= @size
-  tested claim @size == old @size + records.size and @bits == old @bits
+  claim @size == old @size + records.size and @bits == old @bits
 
   filler = records.first() else return Copies {}
   whole_rings = @whole_rings_for(records.size, back_size: @size - at)
@@ -136,7 +136,7 @@ pub fn Chain.insert_all(edit self, at: Size, records: [T]) -> Copies {
 // The reverse of `insert_all`: it slides until the gap is a whole number of rings, and drops those.
 pub fn Chain.remove_range(edit self, start: Size, end: Size) -> Copies {
   require start <= end <= @size
-  tested claim @size == old @size - (end - start) and @bits == old @bits
+  claim @size == old @size - (end - start) and @bits == old @bits
 
   if start == end { return Copies {} }
   whole_rings = @whole_rings_for(end - start, back_size: @size - end)
@@ -162,7 +162,7 @@ fn Chain.whole_rings_for(self, count: Size, back_size: Size) -> Size {
 // Copies every record to rings of another size. Each old ring is freed as soon as it's been
 // copied, so that the list is never in memory twice.
 pub fn Chain.rebuild(edit self, bits: RingBits) {
-  tested claim @bits == bits and @size == old @size
+  claim @bits == bits and @size == old @size
 
   hint.no_inline()
   old_ring_size = @ring_size()
@@ -214,7 +214,7 @@ fn Chain.close_rings(edit self, at: Size, count: Size) -> Size {
 // match. The records before `front_end` keep their positions. Those in between are a gap.
 fn Chain.slide(edit self, front_end: Size, back_start: Size, distance: Int) -> Copies {
   require @size + distance <= @rings.size << @bits
-  tested claim @size == old @size + distance and @bits == old @bits
+  claim @size == old @size + distance and @bits == old @bits
 
   var copies = Copies {}
   if distance != 0 and back_start < @size {
@@ -289,7 +289,7 @@ fn Chain.write(edit self, at: Size, records: [T]) {
 
 // Adds rings until there's room for `size` records.
 fn Chain.reserve(edit self, size: Size, filler: T) {
-  tested claim size <= @rings.size << @bits
+  claim size <= @rings.size << @bits
 
   while @rings.size < @rings_for(size) {
     decreases @rings_for(size) - @rings.size
