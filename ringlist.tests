@@ -157,3 +157,18 @@ test "after any edits, it holds what a plain list does" (steps: List<Step>) {
 
   for position, record in plain { expect list.get(position) == record }
 }
+
+// The size steers how records are passed on, so a wrong one takes the paths of a far longer list.
+test "a wrong record size changes only the units of the reports" {
+  record_bytes = each(0, 1 << 10, 1 << 15, 1 << 30)
+  var list = RingList<Int>.new(record_bytes), right = numbered(15_000)
+  for n in 0..15_000 { list.push(n) }
+  for count in [2, 63, 64, 128, 200, 700] {
+    records = numbers(-count, 0)
+    expect list.insert_all(5, records).bytes() * 8
+      == right.insert_all(5, records).bytes() * record_bytes
+    expect list.remove_range(300, 300 + count).bytes() * 8
+      == right.remove_range(300, 300 + count).bytes() * record_bytes
+    expect list.slices().list() == right.slices().list()
+  }
+}
