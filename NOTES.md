@@ -1,6 +1,11 @@
 # Notes
 
 ## Open questions
+- **May tuning change how many bytes an edit moves?** We took the reports and `ring_size()` to be
+  answers that tuning has to keep, so each edit still moves the same records. That limits the speed:
+  in a session on ten million records, 86% of the bytes moved are passed from ring to ring, nearly
+  all by range edits. Passing a range toward the nearer end would halve those, and letting a few
+  rings be partly empty would avoid most of them, but both would change the reports.
 - **Which bytes count as moved?** SPEC.md doesn't say. We count each copy of a record that was
   already in the list. Writing the new records, filling a new ring and rearranging the table of
   rings aren't counted, and a record that's held aside on its way to the next ring counts once.
@@ -23,4 +28,5 @@
 - A rebuild comes before an insertion and after a removal, when there's less to copy.
 - The list keeps at most one empty ring, and frees the rest as it shrinks. A rebuild frees each old
   ring as it goes, so it doesn't need the list's memory twice.
+- A list's contents, slices and reports don't depend on how many cores there are.
 - A removed record isn't wiped from memory, though no call can read it.
