@@ -1,7 +1,6 @@
 // A list that's stored in rings of one size. Every ring before the last record's is full, so a
 // position's high bits pick the ring and its low bits are the offset. Only `rebuild` changes
 // the ring size.
-import hint
 import ./passing
 import ./ring { Ring }
 
@@ -164,7 +163,6 @@ fn Chain.whole_rings_for(self, count: Size, back_size: Size) -> Size {
 pub fn Chain.rebuild(edit self, bits: RingBits) {
   claim @bits == bits and @size == old @size
 
-  hint.no_inline()
   old_ring_size = @ring_size()
   size = @size
   Chain { rings, .. } = replace(edit self, Chain.new(bits, @record_bytes))
