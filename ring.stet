@@ -4,6 +4,47 @@
 pub type Ring<T: Plain> { slots: List<T>, head: Size }
   where slots.size.is_power_of_two() and head < slots.size
 
+// What the ring holds, in order of offset.
+pub spec fn Ring.items(self) -> [T] {
+  opaque
+
+  claim result.size == @slots.size
+
+  @slots[@head..] + @slots[..@head]
+}
+
+// The offset from 0 up to a ring's size that's the same as `offset`.
+pub spec fn wrapped(offset: Int, size: Int) -> Int {
+  opaque
+
+  require size > 0
+  claim 0 <= result < size
+  claim if 0 <= offset < size { result == offset }
+  claim if -size <= offset < 0 { result == offset + size }
+  claim if size <= offset < 2 * size { result == offset - size }
+
+  offset.floor_mod(size)
+}
+
+pub proof fn wrapped_sum(offset: Int, more: Int, size: Int) {
+  require size > 0
+  claim wrapped(offset + more, size) == wrapped(wrapped(offset, size) + more, size)
+
+  rest = offset.floor_mod(size) + more
+  scaling_keeps_order(
+    (offset + more).floor_div(size),
+    offset.floor_div(size) + rest.floor_div(size),
+    size,
+  )
+}
+
+proof fn mask_wraps(head: Size, offset: Int, bits: Int) {
+  require 0 <= bits <= 56, Int.min_value() <= offset <= Int.max_value()
+  claim (head +% offset) & ((1 << bits) - 1) == (head + offset).floor_mod(1 << bits) by {
+    cases bits
+  }
+}
+
 // Every slot needs a value, so a new ring starts out full of `filler`.
 pub fn Ring.new(size: Size, filler: T) -> Ring<T> {
   require size.is_power_of_two()
@@ -14,18 +55,32 @@ pub fn Ring.new(size: Size, filler: T) -> Ring<T> {
 pub fn Ring.size(self) -> Size { @slots.size }
 
 // Returns where an offset is in memory. Offsets wrap around, in both directions.
-fn Ring.slot(self, offset: Int) -> Size { (@head +% offset) & (@slots.size - 1) }
+fn Ring.slot(self, offset: Int) -> Size {
+  claim result == wrapped(@head + wrapped(offset, @size()), @size())
+
+  proof wrapped_sum(offset, @head, @size())
+  proof mask_wraps(@head, offset, @slots.size.trailing_zeros())
+  (@head +% offset) & (@slots.size - 1)
+}
 
 pub fn Ring.at(self, offset: Int) -> edit T { @slots[@slot(offset)] }
 
 // Returns up to `count` records from `offset` on, stopping where the ring wraps around in memory.
 pub fn Ring.run(self, offset: Int, count: Size) -> [T] {
+  spec start = wrapped(offset, @size())
+  claim result.size <= count and (result.size > 0 or count == 0)
+  claim if start + count <= @size() { identical(result, @items()[start..start + result.size]) }
+
   @slots[@slot(offset)..].first_items(count)
 }
 
 // Copies `count` records from `offset` on to the end of a list.
 pub fn Ring.append_to(self, edit list: List<T>, offset: Int, count: Size) {
+  spec start = wrapped(offset, @size())
+  claim if start + count <= @size() { identical(list, old list + @items()[start..start + count]) }
+
   unwrapped = @run(offset, count)
+  proof wrapped_sum(offset, unwrapped.size, @size())
   list.extend(unwrapped)
   list.extend(@run(offset + unwrapped.size, count - unwrapped.size))
 }
@@ -43,6 +98,12 @@ pub inline fn Ring.prefetch(self, offset: Int, count: Size, line: Size) {
 
 pub fn Ring.write(edit self, offset: Int, records: [T]) {
   require records.size <= @size()
+  spec first = wrapped(offset, (old self).size())
+  spec before = (old self).items()
+  claim @size() == before.size
+  claim if first + records.size <= @size() {
+    identical(@items(), before[..first] + records + before[first + records.size..])
+  }
 
   start = @slot(offset)
   unwrapped = min(records.size, @size() - start)
@@ -57,6 +118,20 @@ pub inline fn Ring.copy_from(
   source_offset: Int,
   count: Size,
 ) {
+  spec first = wrapped(offset, (old self).size())
+  spec source_first = wrapped(source_offset, source.size())
+  spec before = (old self).items()
+  spec fits = first + count <= before.size and source_first + count <= source.size()
+  claim @size() == before.size
+  claim if fits {
+    identical(
+      @items(),
+      before[..first]
+        + source.items()[source_first..source_first + count]
+        + before[first + count..],
+    )
+  }
+
   // Usually neither side wraps around.
   to = @slot(offset)
   from = source.slot(source_offset)
@@ -66,8 +141,20 @@ pub inline fn Ring.copy_from(
 
   var done = 0
   while done < count {
+    invariant @size() == before.size and 0 <= done <= count
+    invariant if fits {
+      identical(
+        @items(),
+        before[..first]
+          + source.items()[source_first..source_first + done]
+          + before[first + done..],
+      )
+    }
+
     decreases count - done
 
+    proof wrapped_sum(offset, done, @size())
+    proof wrapped_sum(source_offset, done, source.size())
     target = @slot(offset + done)
     piece = source.run(source_offset + done, min(count - done, @size() - target))
     @slots[target..target + piece.size].copy_from(piece)
@@ -76,16 +163,30 @@ pub inline fn Ring.copy_from(
 }
 
 // Adds `distance` to every record's offset, without copying any.
-pub fn Ring.turn(edit self, distance: Int) { @head = @slot(-distance) }
+pub fn Ring.turn(edit self, distance: Int) {
+  spec before = (old self).items()
+  spec first = wrapped(-distance, before.size)
+  claim identical(@items(), before[first..] + before[..first])
+
+  @head = @slot(-distance)
+}
 
 // Adds a record at the front of a full ring, and returns the one that falls off its back.
 pub fn Ring.push_front(edit self, record: T) -> T {
+  spec before = (old self).items()
+  claim identical(@items(), [record] + before[..before.size - 1])
+  claim identical(result, before[before.size - 1])
+
   @turn(1)
   replace(edit @slots[@head], record)
 }
 
 // Adds a record at the back of a full ring, and returns the one that falls off its front.
 pub fn Ring.push_back(edit self, record: T) -> T {
+  spec before = (old self).items()
+  claim identical(@items(), before[1..] + [record])
+  claim identical(result, before[0])
+
   first = replace(edit @slots[@head], record)
   @turn(-1)
   first
@@ -98,6 +199,11 @@ pub fn Ring.slide(edit self, front: Size, start: Size, count: Size, distance: In
   require front <= start, start + count <= @size()
   require count == 0 or (front <= start + distance and start + distance + count <= @size())
   claim result == min(front, count)
+  claim @size() == (old self).size()
+  claim every i in 0..front { identical(@items()[i], (old self).items()[i]) }
+  claim every i in start + distance..start + distance + count {
+    identical(@items()[i], (old self).items()[i - distance])
+  }
 
   if count <= front { return @shift(start, count, distance) }
   copied = @shift(0, front, -distance)
@@ -108,8 +214,28 @@ pub fn Ring.slide(edit self, front: Size, start: Size, count: Size, distance: In
 // Copies `count` records by `distance`, a contiguous piece at a time, and returns `count`. It
 // begins at the leading end, so that no record is overwritten before it's been read.
 fn Ring.shift(edit self, start: Size, count: Size, distance: Int) -> Size {
+  spec before = (old self).items()
+  spec size = before.size
+  proved require start + count <= size
+  proved require count == 0 or (count + distance.abs() <= size)
+  claim result == count and @size() == size and @head == old @head
+  claim every i in 0..size {
+    spec from = wrapped(i - distance, size)
+    identical(@items()[i], if start <= from < start + count { before[from] } else { before[i] })
+  }
+
   var left = count
   while left > 0 {
+    invariant 0 <= left <= count and @size() == size and @head == old @head
+    invariant every i in 0..size {
+      spec from = wrapped(i - distance, size)
+      spec low = if distance > 0 { start + left } else { start }
+      identical(
+        @items()[i],
+        if low <= from < low + count - left { before[from] } else { before[i] },
+      )
+    }
+
     decreases left
 
     if distance > 0 {
