@@ -2,7 +2,7 @@
 // In a long list that's limited by how fast memory can be read, so the copies are ordered to keep
 // several reads under way at once. The constants were chosen by timing bench/sessions.stet.
 import parallel
-import ./ring { Ring }
+import ./ring { Ring, wrapped }
 
 const line_bytes = 64
 
@@ -35,27 +35,57 @@ const cached_rings = 512
 // Adds a record at the front of the first ring, and what falls off each ring's back at the front of
 // the next. Returns what falls off the last.
 pub inline fn pass_one_forward<T: Plain>(edit rings: [Ring<T>], record: T) -> T {
+  claim every k in 0..rings.size {
+    identical(rings[k].items(), pushed_front(old rings, record, k))
+  }
+
+  claim identical(result, entering_front(old rings, record, rings.size))
+
   var carried = record
   prefetching = if rings.size > cached_rings { rings.size - single_rings_ahead } else { 0 }
   for index in 0..prefetching {
+    invariant is_pushed_front(rings, old rings, record, index)
+    invariant identical(carried, entering_front(old rings, record, index))
+
     rings[index + single_rings_ahead].prefetch_one(-1)
     carried = rings[index].push_front(carried)
   }
 
-  for edit ring in rings[prefetching..] { carried = ring.push_front(carried) }
+  for done, edit ring in rings[prefetching..] {
+    invariant is_pushed_front(rings, old rings, record, prefetching + done)
+    invariant identical(carried, entering_front(old rings, record, prefetching + done))
+
+    carried = ring.push_front(carried)
+  }
+
   carried
 }
 
 // The reverse of `pass_one_forward`, which starts at the back of the last ring.
 pub inline fn pass_one_back<T: Plain>(edit rings: [Ring<T>], record: T) -> T {
+  claim every k in 0..rings.size {
+    identical(rings[k].items(), pushed_back(old rings, record, k))
+  }
+
+  claim identical(result, entering_back(old rings, record, -1))
+
   var carried = record
   rest = if rings.size > cached_rings { single_rings_ahead } else { rings.size }
   for index in reverse rest..rings.size {
+    invariant is_pushed_back(rings, old rings, record, index)
+    invariant identical(carried, entering_back(old rings, record, index - 1))
+
     rings[index - single_rings_ahead].prefetch_one(0)
     carried = rings[index].push_back(carried)
   }
 
-  for edit ring in reverse rings[..rest] { carried = ring.push_back(carried) }
+  for index, edit ring in reverse rings[..rest] {
+    invariant is_pushed_back(rings, old rings, record, index)
+    invariant identical(carried, entering_back(old rings, record, index - 1))
+
+    carried = ring.push_back(carried)
+  }
+
   carried
 }
 
@@ -178,6 +208,62 @@ fn pass_in_tiles<T: Plain>(edit rings: [Ring<T>], distance: Int, width: Size) {
           neighbor.copy_from(arriving + done, ring, arriving + done, min(width, count - done))
         })
       }
+    }
+  }
+}
+
+// The record that a forward pass brings to the ring at `index`.
+pub spec fn entering_front<T: Plain>(rings: [Ring<T>], record: T, index: Int) -> T {
+  if 0 < index <= rings.size {
+    rings[index - 1].items()[rings[index - 1].size() - 1]
+  } else {
+    record
+  }
+}
+
+// The same for a pass toward the front.
+pub spec fn entering_back<T: Plain>(rings: [Ring<T>], record: T, index: Int) -> T {
+  if 0 <= index + 1 < rings.size { rings[index + 1].items()[0] } else { record }
+}
+
+pub spec fn pushed_front<T: Plain>(rings: [Ring<T>], record: T, index: Int) -> [T] {
+  require 0 <= index < rings.size
+
+  [entering_front(rings, record, index)] + rings[index].items()[..rings[index].size() - 1]
+}
+
+pub spec fn pushed_back<T: Plain>(rings: [Ring<T>], record: T, index: Int) -> [T] {
+  require 0 <= index < rings.size
+
+  rings[index].items()[1..] + [entering_back(rings, record, index)]
+}
+
+spec fn is_pushed_front<T: Plain>(
+  rings: [Ring<T>],
+  before: [Ring<T>],
+  record: T,
+  end: Int,
+) -> Bool {
+  rings.size == before.size and every k in 0..rings.size {
+    if k < end {
+      identical(rings[k].items(), pushed_front(before, record, k))
+    } else {
+      identical(rings[k], before[k])
+    }
+  }
+}
+
+spec fn is_pushed_back<T: Plain>(
+  rings: [Ring<T>],
+  before: [Ring<T>],
+  record: T,
+  start: Int,
+) -> Bool {
+  rings.size == before.size and every k in 0..rings.size {
+    if k >= start {
+      identical(rings[k].items(), pushed_back(before, record, k))
+    } else {
+      identical(rings[k], before[k])
     }
   }
 }
