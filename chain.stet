@@ -1,8 +1,10 @@
 // A list that's stored in rings of one size. Every ring before the last record's is full, so a
 // position's high bits pick the ring and its low bits are the offset. Only `rebuild` changes
 // the ring size.
+part proofs/chain
+
 import ./passing
-import ./ring { Ring }
+import ./ring { Ring, wrapped }
 
 // Rings hold 2^bits records. The upper limit is what a list of the largest Size needs.
 pub type RingBits = Int where 1 <= it <= 30
@@ -24,15 +26,51 @@ pub type Chain<T: Plain> {
   claim @size <= @rings.size << @bits
   claim every ring in @rings { ring.size() == 1 << @bits }
 
+pub spec fn Chain.capacity(self) -> Int { @rings.size << @bits }
+
+// What's stored at a position, which is stale if it's past the end of the list.
+pub spec fn Chain.cell(self, position: Int) -> T {
+  require 0 <= position < @capacity()
+
+  @rings[ring_number(position, @bits)].items()[wrapped(position, 1 << @bits)]
+}
+
+// The list's records, in order.
+pub spec fn Chain.items(self) -> [T] {
+  opaque
+
+  claim result.size == @size
+  claim every position in 0..@size { identical(result[position], @cell(position)) }
+
+  range_list(0, @size).map(position => @cell(position))
+}
+
+pub spec fn ring_number(position: Int, bits: Int) -> Int {
+  opaque
+
+  require position >= 0, 1 <= bits <= 30
+  claim result >= 0 and position == (result << bits) + wrapped(position, 1 << bits)
+
+  position / (1 << bits)
+}
+
 pub fn Chain.new(bits: RingBits, record_bytes: Size) -> Chain<T> {
   Chain { rings: [], bits, size: 0, record_bytes }
 }
 
 pub fn Chain.ring_size(self) -> Size { 1 << @bits }
 
-fn Chain.ring_of(self, position: Size) -> Size { position >> @bits }
+fn Chain.ring_of(self, position: Size) -> Size {
+  claim result == ring_number(position, @bits)
 
-fn Chain.offset_of(self, position: Size) -> Size { position & (@ring_size() - 1) }
+  position >> @bits
+}
+
+fn Chain.offset_of(self, position: Size) -> Size {
+  claim result == wrapped(position, 1 << @bits)
+
+  position & (@ring_size() - 1)
+}
 
 fn Chain.rings_for(self, size: Size) -> Size { (size + @ring_size() - 1) >> @bits }
 
@@ -63,14 +101,21 @@ pub Slices<T: Plain> is Iterator {
 
 // Returns the records from `start` on that are side by side in memory, stopping at `end`.
 fn Chain.run(self, start: Size, end: Size) -> [T] {
+  claim if start < end <= @size {
+    0 < result.size <= end - start and identical(result, @items()[start..start + result.size])
+  }
+
   offset = @offset_of(start)
   @rings[@ring_of(start)].run(offset, min(end - start, @ring_size() - offset))
 }
 
 pub fn Chain.insert(edit self, at: Size, record: T) -> Copies {
   require at <= @size
+  claim @bits == old @bits
+  claim identical(@items(), (old self).items()[..at] + [record] + (old self).items()[at..])
 
   if @ring_of(@size) == @rings.size { @reserve(@size + 1, record) }
+  spec reserved = self
   first = @ring_of(at)
   last = @ring_of(@size)
   offset = @offset_of(at)
@@ -82,19 +127,26 @@ pub fn Chain.insert(edit self, at: Size, record: T) -> Copies {
 
   edit ring = @rings[first]
   shifted = ring.slide(front: offset, start: offset, count: end - offset, distance: 1)
-  ring.at(offset) = record
+  ring.set(offset, record)
   @size += 1
+  proof one_apart(reserved, self, at)
   Copies { shifted, passed: last - first }
 }
 
 pub inline fn Chain.push(edit self, record: T) {
+  claim @bits == old @bits
+  claim identical(@items(), (old self).items() + [record])
+
   if @ring_of(@size) == @rings.size { @reserve(@size + 1, record) }
-  @rings[@ring_of(@size)].at(@size) = record
+  @rings[@ring_of(@size)].set(@size, record)
   @size += 1
 }
 
 pub fn Chain.remove(edit self, at: Size) -> (T, Copies) {
   require at < @size
+  claim @bits == old @bits
+  claim identical(@items(), (old self).items()[..at] + (old self).items()[at + 1..])
+  claim identical(result.0, (old self).items()[at])
 
   first = @ring_of(at)
   last = @ring_of(@size - 1)
@@ -107,8 +159,9 @@ pub fn Chain.remove(edit self, at: Size) -> (T, Copies) {
 
   edit ring = @rings[first]
   shifted = ring.slide(front: offset, start: offset + 1, count: end - offset, distance: -1)
-  ring.at(-1) = carried
+  ring.set(-1, carried)
   @size -= 1
+  proof one_apart(self, old self, at)
   @free_unused_rings()
   (record, Copies { shifted, passed: last - first })
 }
@@ -118,6 +171,7 @@ pub fn Chain.remove(edit self, at: Size) -> (T, Copies) {
 pub fn Chain.insert_all(edit self, at: Size, records: [T]) -> Copies {
   require at <= @size
   claim @size == old @size + records.size and @bits == old @bits
+  claim identical(@items(), (old self).items()[..at] + records + (old self).items()[at..])
 
   filler = records.first() else return Copies {}
   whole_rings = @whole_rings_for(records.size, back_size: @size - at)
@@ -136,6 +190,7 @@ pub fn Chain.insert_all(edit self, at: Size, records: [T]) -> Copies {
 pub fn Chain.remove_range(edit self, start: Size, end: Size) -> Copies {
   require start <= end <= @size
   claim @size == old @size - (end - start) and @bits == old @bits
+  claim identical(@items(), (old self).items()[..start] + (old self).items()[end..])
 
   if start == end { return Copies {} }
   whole_rings = @whole_rings_for(end - start, back_size: @size - end)
@@ -154,6 +209,8 @@ pub fn Chain.remove_range(edit self, start: Size, end: Size) -> Copies {
 // fills its last ring, it's cheaper to round up and pass the rest the other way. That can cost up
 // to a ring's worth of extra copies at the edit, so it's only done if it saves as many.
 fn Chain.whole_rings_for(self, count: Size, back_size: Size) -> Size {
+  claim (count - (result << @bits)).abs() < 1 << @bits
+
   saved_in_each_ring = 2 * @offset_of(count) - @ring_size()
   (count >> @bits) + Int(saved_in_each_ring * (back_size >> @bits) >= @ring_size())
 }
@@ -162,12 +219,14 @@ fn Chain.whole_rings_for(self, count: Size, back_size: Size) -> Size {
 // copied, so that the list is never in memory twice.
 pub fn Chain.rebuild(edit self, bits: RingBits) {
   claim @bits == bits and @size == old @size
+  claim identical(@items(), (old self).items())
 
   old_ring_size = @ring_size()
   size = @size
   Chain { rings, .. } = replace(edit self, Chain.new(bits, @record_bytes))
   for index, ring in take rings {
     invariant @bits == bits and @size == min(index * old_ring_size, size)
+    invariant identical(@items(), (old self).items()[..@size])
 
     count = min(old_ring_size, size - @size)
     unwrapped = ring.run(0, count)
@@ -179,6 +238,10 @@ pub fn Chain.rebuild(edit self, bits: RingBits) {
 // Opens a gap of `count` rings at a position, by splitting its ring in two. The longer side keeps
 // the ring, and the shorter side is copied to a new one. Returns how many records were copied.
 fn Chain.open_rings(edit self, at: Size, count: Size, filler: T) -> Size {
+  proved require at <= @size
+  claim @size == old @size + (count << @bits) and @bits == old @bits
+  claim @has_moved(old self, 0, at, 0) and @has_moved(old self, at, old @size, count << @bits)
+
   if count == 0 { return 0 }
   gap = count << @bits
   front = @offset_of(at)
@@ -192,6 +255,11 @@ fn Chain.open_rings(edit self, at: Size, count: Size, filler: T) -> Size {
 // Closes a gap of `count` rings at a position, by joining the rings at its two ends. The shorter
 // side is copied to the longer side's ring. Returns how many records were copied.
 fn Chain.close_rings(edit self, at: Size, count: Size) -> Size {
+  proved require at + (count << @bits) <= @size
+  claim @size == old @size - (count << @bits) and @bits == old @bits
+  claim @has_moved(old self, 0, at, 0)
+    and @has_moved(old self, at + (count << @bits), old @size, -(count << @bits))
+
   if count == 0 { return 0 }
   gap = count << @bits
   front = @offset_of(at)
@@ -203,8 +271,28 @@ fn Chain.close_rings(edit self, at: Size, count: Size) -> Size {
   }
 
   place = @ring_of(at) + Int(front > back)
+  spec joined = self
+  proof long_step(at, count, @bits)
   @rings.remove_range(place, place + count)
   @size -= gap
+  prove every position in 0..@size {
+    identical(
+      @cell(position),
+      joined.cell(if ring_number(position, @bits) < place { position } else { position + gap }),
+    )
+  } by {
+    long_step(position, count, @bits)
+  }
+
+  prove every position in 0..@size {
+    identical(
+      @cell(position),
+      (old self).cell(if position < at { position } else { position + gap }),
+    )
+  } by {
+    in_ring_order(position, at, @bits)
+  }
+
   copied
 }
 
@@ -212,7 +300,11 @@ fn Chain.close_rings(edit self, at: Size, count: Size) -> Size {
 // match. The records before `front_end` keep their positions. Those in between are a gap.
 fn Chain.slide(edit self, front_end: Size, back_start: Size, distance: Int) -> Copies {
   require @size + distance <= @rings.size << @bits
+  proved require distance.abs() < 1 << @bits and back_start <= @size
+  proved require front_end <= back_start and front_end <= back_start + distance
   claim @size == old @size + distance and @bits == old @bits
+  claim @has_moved(old self, 0, front_end, 0)
+    and @has_moved(old self, back_start, old @size, distance)
 
   var copies = Copies {}
   if distance != 0 and back_start < @size {
@@ -224,7 +316,7 @@ fn Chain.slide(edit self, front_end: Size, back_start: Size, distance: Int) -> C
     copies = @slide_ring(leading, front_end, back_start, distance)
     if first < last {
       row = min(leading, trailing + 1)
-      passing.pass_along(edit @rings[row..row + last - first], distance, @record_bytes)
+      @pass_along(row, row + last - first, distance)
       copies.passed += (last - first - 1) * distance.abs()
       copies.add(@slide_ring(trailing, front_end, back_start, distance))
     }
@@ -232,6 +324,24 @@ fn Chain.slide(edit self, front_end: Size, back_start: Size, distance: Int) -> C
 
   @size += distance
   copies
+}
+
+// Slides the records of the rings from `start` up to `end`, apart from the leading one's.
+inline fn Chain.pass_along(edit self, start: Size, end: Size, distance: Int) {
+  spec from = (if distance > 0 { start } else { start + 1 }) << old @bits
+  spec to = (if distance > 0 { end - 1 } else { end }) << old @bits
+  proved require start < end <= @rings.size and 0 < distance.abs() < 1 << @bits
+  claim @has_shape_of(old self)
+  claim @has_moved(old self, from, to, distance)
+  claim @has_moved(old self, 0, if from < to { min(from, from + distance) } else { @capacity() }, 0)
+  claim @has_moved(old self, max(to, to + distance), @capacity(), 0)
+
+  passing.pass_along(edit @rings[start..end], distance, @record_bytes)
+  prove every position in from..to {
+    identical(@cell(position + distance), (old self).cell(position))
+  } by {
+    short_step(position, distance, @bits)
+  }
 }
 
 // Does the part of a slide for the back's first or last ring, which may be only partly in it.
@@ -242,6 +352,17 @@ fn Chain.slide_ring(
   back_start: Size,
   distance: Int,
 ) -> Copies {
+  spec low = index << old @bits
+  spec high = low + (1 << old @bits)
+  spec from = max(back_start, low)
+  spec to = min(old @size, high)
+  proved require 0 < distance.abs() < 1 << @bits and from < to and @size + distance <= @capacity()
+  proved require front_end <= back_start and front_end <= back_start + distance
+  claim @has_shape_of(old self)
+  claim @has_moved(old self, from, to, distance) and @has_moved(old self, 0, front_end, 0)
+  claim @has_moved(old self, 0, min(low, from + distance), 0)
+  claim @has_moved(old self, max(high, to + distance), @capacity(), 0)
+
   ring_start = index << @bits
   ring_end = ring_start + @ring_size()
   start = max(back_start, ring_start)
@@ -264,6 +385,19 @@ fn Chain.slide_ring(
 // Copies `count` records of one ring by a distance that takes them all to one other ring, and
 // returns `count`.
 fn Chain.transfer(edit self, start: Size, count: Size, distance: Int) -> Size {
+  proved require count == 0
+    or (@is_in_one_ring(start, count)
+      and @is_in_one_ring(start + distance, count)
+      and ring_number(start, @bits) != ring_number(start + distance, @bits))
+  claim result == count and @has_shape_of(old self)
+  claim every position in 0..@capacity() {
+    is_target = start <= position - distance < start + count
+    identical(
+      @cell(position),
+      (old self).cell(if is_target { position - distance } else { position }),
+    )
+  }
+
   if count == 0 { return 0 }
   target = start + distance
   @rings.edit_two(@ring_of(start), @ring_of(target), (edit source, edit destination) => {
@@ -274,8 +408,12 @@ fn Chain.transfer(edit self, start: Size, count: Size, distance: Int) -> Size {
 }
 
 fn Chain.write(edit self, at: Size, records: [T]) {
+  proved require at + records.size <= @size
+  claim @has_written(old self, at, records)
+
   var done = 0
   while done < records.size {
+    invariant 0 <= done <= records.size and @has_written(old self, at, records[..done])
     decreases records.size - done
 
     position = at + done
@@ -288,8 +426,10 @@ fn Chain.write(edit self, at: Size, records: [T]) {
 // Adds rings until there's room for `size` records.
 fn Chain.reserve(edit self, size: Size, filler: T) {
   claim size <= @rings.size << @bits
+  claim @size == old @size and @bits == old @bits and @has_moved(old self, 0, @size, 0)
 
   while @rings.size < @rings_for(size) {
+    invariant @rings.size >= old @rings.size and identical(@rings[..old @rings.size], old @rings)
     decreases @rings_for(size) - @rings.size
 
     @rings.push(Ring.new(@ring_size(), filler))
@@ -297,4 +437,8 @@ fn Chain.reserve(edit self, size: Size, filler: T) {
 }
 
 // Keeps one empty ring, or edits at a ring's edge would allocate and free one each time.
-fn Chain.free_unused_rings(edit self) { @rings.truncate(@rings_for(@size) + 1) }
+fn Chain.free_unused_rings(edit self) {
+  claim @size == old @size and @bits == old @bits and @has_moved(old self, 0, @size, 0)
+
+  @rings.truncate(@rings_for(@size) + 1)
+}

@@ -1,6 +1,8 @@
 // Passes records along a row of full rings, which is where an edit spends most of its time.
 // In a long list that's limited by how fast memory can be read, so the copies are ordered to keep
 // several reads under way at once. The constants were chosen by timing bench/sessions.stet.
+part proofs/passing
+
 import parallel
 import ./ring { Ring, wrapped }
 
@@ -93,6 +95,8 @@ pub inline fn pass_one_back<T: Plain>(edit rings: [Ring<T>], record: T) -> T {
 // end only receives, and must have made room already. `record_bytes` only affects the speed.
 pub fn pass_along<T: Plain>(edit rings: [Ring<T>], distance: Int, record_bytes: Size) {
   require not rings.is_empty(), 0 < distance.abs() < rings[0].size()
+  proved require is_row(rings, distance)
+  claim has_passed(rings, old rings, distance)
 
   bytes = max(record_bytes, 1)
   is_shared = rings.size >= 2 * part_rings
@@ -108,6 +112,9 @@ pub fn pass_along<T: Plain>(edit rings: [Ring<T>], distance: Int, record_bytes: 
 // Cuts the row into parts for several cores. A part can't write to the next one, so it holds back
 // the records that leave it, and those are delivered once every part has made room.
 fn pass_in_parts<T: Plain>(edit rings: [Ring<T>], distance: Int, bytes: Size) {
+  proved require is_row(rings, distance)
+  claim has_passed(rings, old rings, distance)
+
   count = distance.abs()
   leaving = first_leaving(distance)
   part_size = max(rings.size.ceil_div(max_parts), part_rings)
@@ -117,10 +124,22 @@ fn pass_in_parts<T: Plain>(edit rings: [Ring<T>], distance: Int, bytes: Size) {
   // The room is reserved here, since a core that allocates gets a heap of its own.
   var held = List.filled(parts, List<T>())
   for part, edit records in held {
+    invariant held.size == parts and every each in held { each.size == 0 }
+
     if part != leading_part { records.reserve_exact(count) }
   }
 
   parallel.each_index(parts, part => {
+    invariant are_parts_passed(rings, old rings, distance, part_size, part * part_size, 0)
+    invariant held.size == parts and every j in 0..parts {
+      if j < part and j != leading_part {
+        is_held(held[j], old rings, distance, part_size, j)
+      } else {
+        held[j].size == 0
+      }
+    }
+
+    prove every k in part * part_size..(part + 1) * part_size { k / part_size == part }
     edit row = rings.chunk_up_to(part, part_size)
     if part != leading_part {
       edit leader = row[behind_leader(0, row.size, distance)]
@@ -132,6 +151,9 @@ fn pass_in_parts<T: Plain>(edit rings: [Ring<T>], distance: Int, bytes: Size) {
   })
 
   for part, records in held {
+    invariant are_parts_passed(rings, old rings, distance, part_size, rings.size, part)
+
+    prove every k in part * part_size..(part + 1) * part_size { k / part_size == part }
     if part != leading_part {
       receiver = if distance > 0 { (part + 1) * part_size } else { part * part_size - 1 }
       rings[receiver].write(leaving + distance, records)
@@ -140,6 +162,9 @@ fn pass_in_parts<T: Plain>(edit rings: [Ring<T>], distance: Int, bytes: Size) {
 }
 
 fn pass_on_one_core<T: Plain>(edit rings: [Ring<T>], distance: Int, bytes: Size) {
+  proved require is_row(rings, distance)
+  claim has_passed(rings, old rings, distance)
+
   line = max(line_bytes / bytes, 1)
   if rings.size * rings[0].size() <= cached_bytes / bytes {
     pass_in_turn(edit rings, distance)
@@ -169,15 +194,25 @@ inline fn hand_over<T: Plain>(edit rings: [Ring<T>], index: Int, distance: Int) 
 }
 
 fn pass_in_turn<T: Plain>(edit rings: [Ring<T>], distance: Int) {
+  proved require is_row(rings, distance)
+  claim has_passed(rings, old rings, distance)
+
   for place in 1..rings.size {
+    invariant has_reached(rings, old rings, distance, place, place, 0)
+
     hand_over(edit rings, behind_leader(place, rings.size, distance), distance)
   }
 }
 
 // The processor can't foresee where each ring's records start, so they're asked for in advance.
 fn pass_with_prefetch<T: Plain>(edit rings: [Ring<T>], distance: Int, line: Size) {
+  proved require is_row(rings, distance)
+  claim has_passed(rings, old rings, distance)
+
   wanted = min(distance.abs(), lines_ahead * line)
   for place in 1..rings.size {
+    invariant has_reached(rings, old rings, distance, place, place, 0)
+
     if rings.get(behind_leader(place + rings_ahead, rings.size, distance)) is some(later) {
       later.prefetch(first_leaving(distance), wanted, line)
     }
@@ -190,19 +225,38 @@ fn pass_with_prefetch<T: Plain>(edit rings: [Ring<T>], distance: Int, line: Size
 // `width`. The processor then reads ahead in each of those rings at once.
 fn pass_in_tiles<T: Plain>(edit rings: [Ring<T>], distance: Int, width: Size) {
   require width > 0
+  proved require is_row(rings, distance)
+  claim has_passed(rings, old rings, distance)
 
   count = distance.abs()
   arriving = first_leaving(distance) + distance
   for start in 1..rings.size by tile_rings {
+    invariant has_reached(rings, old rings, distance, start, start, 0)
+
     end = min(start + tile_rings, rings.size)
 
     // Once a ring has turned, its leaving records are in the very slots that the arrivals need.
     for place in start..end {
+      invariant has_reached(rings, old rings, distance, start, place, 0)
+
       rings[behind_leader(place, rings.size, distance)].turn(distance)
     }
 
     for done in 0..count by width {
+      invariant has_reached(rings, old rings, distance, start, end, done)
+
       for place in start..end {
+        invariant is_in_tile(
+          rings,
+          old rings,
+          distance,
+          start,
+          end,
+          done,
+          place,
+          min(done + width, count),
+        )
+
         index = behind_leader(place, rings.size, distance)
         rings.edit_two(index, index + distance.sign(), (edit ring, edit neighbor) => {
           neighbor.copy_from(arriving + done, ring, arriving + done, min(width, count - done))
@@ -212,7 +266,7 @@ fn pass_in_tiles<T: Plain>(edit rings: [Ring<T>], distance: Int, width: Size) {
   }
 }
 
-// The record that a forward pass brings to the ring at `index`.
+// The record that a single record's pass brings to the front of the ring at `index`.
 pub spec fn entering_front<T: Plain>(rings: [Ring<T>], record: T, index: Int) -> T {
   if 0 < index <= rings.size {
     rings[index - 1].items()[rings[index - 1].size() - 1]
@@ -221,11 +275,12 @@ pub spec fn entering_front<T: Plain>(rings: [Ring<T>], record: T, index: Int) ->
   }
 }
 
-// The same for a pass toward the front.
+// The one that a pass in the other direction brings to its back.
 pub spec fn entering_back<T: Plain>(rings: [Ring<T>], record: T, index: Int) -> T {
   if 0 <= index + 1 < rings.size { rings[index + 1].items()[0] } else { record }
 }
 
+// What the ring at `index` holds after each of those passes.
 pub spec fn pushed_front<T: Plain>(rings: [Ring<T>], record: T, index: Int) -> [T] {
   require 0 <= index < rings.size
 
@@ -238,32 +293,52 @@ pub spec fn pushed_back<T: Plain>(rings: [Ring<T>], record: T, index: Int) -> [T
   rings[index].items()[1..] + [entering_back(rings, record, index)]
 }
 
-spec fn is_pushed_front<T: Plain>(
-  rings: [Ring<T>],
-  before: [Ring<T>],
-  record: T,
-  end: Int,
-) -> Bool {
-  rings.size == before.size and every k in 0..rings.size {
-    if k < end {
-      identical(rings[k].items(), pushed_front(before, record, k))
-    } else {
-      identical(rings[k], before[k])
-    }
+// Whether the rings are of one size, and longer than the distance.
+pub spec fn is_row<T: Plain>(rings: [Ring<T>], distance: Int) -> Bool {
+  rings.size > 0
+    and 0 < distance.abs() < rings[0].size()
+    and every k in 0..rings.size { rings[k].size() == rings[0].size() }
+}
+
+// What every way of passing has to do: each ring has received all that left the one behind it, and
+// each but the leading one has turned.
+pub spec fn has_passed<T: Plain>(rings: [Ring<T>], before: [Ring<T>], distance: Int) -> Bool {
+  is_row(before, distance) and rings.size == before.size and every k in 0..rings.size {
+    is_turned = place_of(k, rings.size, distance) > 0
+    is_at_stage(rings[k], before, k, distance, is_turned, distance.abs())
   }
 }
 
-spec fn is_pushed_back<T: Plain>(
-  rings: [Ring<T>],
+// How many rings behind the leading one the ring at `index` is.
+spec fn place_of(index: Int, ring_count: Int, distance: Int) -> Int {
+  if distance > 0 { ring_count - 1 - index } else { index }
+}
+
+// Whether `ring` is `before[k]` partway through a pass, when it may have turned, and `arrived` of
+// the records from the ring behind it have arrived.
+spec fn is_at_stage<T: Plain>(
+  ring: Ring<T>,
   before: [Ring<T>],
-  record: T,
-  start: Int,
+  k: Int,
+  distance: Int,
+  is_turned: Bool,
+  arrived: Int,
 ) -> Bool {
-  rings.size == before.size and every k in 0..rings.size {
-    if k >= start {
-      identical(rings[k].items(), pushed_back(before, record, k))
+  require is_row(before, distance), 0 <= k < before.size
+
+  size = before[0].size()
+  giver = if distance > 0 { k - 1 } else { k + 1 }
+  first = if distance > 0 { 0 } else { size + distance }
+  ring.size() == size and every offset in 0..size {
+    from = wrapped(offset - distance, size)
+    expected = if 0 <= giver < before.size and first <= offset < first + arrived {
+      before[giver].items()[from]
+    } else if is_turned {
+      before[k].items()[from]
     } else {
-      identical(rings[k], before[k])
+      before[k].items()[offset]
     }
+
+    identical(ring.items()[offset], expected)
   }
 }

@@ -65,6 +65,13 @@ fn Ring.slot(self, offset: Int) -> Size {
 
 pub fn Ring.at(self, offset: Int) -> edit T { @slots[@slot(offset)] }
 
+pub inline fn Ring.set(edit self, offset: Int, record: T) {
+  spec before = (old self).items()
+  claim identical(@items(), before.with_item_at(wrapped(offset, before.size), record))
+
+  @at(offset) = record
+}
+
 // Returns up to `count` records from `offset` on, stopping where the ring wraps around in memory.
 pub fn Ring.run(self, offset: Int, count: Size) -> [T] {
   spec start = wrapped(offset, @size())

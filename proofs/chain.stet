@@ -1,0 +1,117 @@
+// Definitions and lemmas that only the proofs inside chain.stet use.
+part of chain
+
+spec fn Chain.has_shape_of(self, before: Chain<T>) -> Bool {
+  @size == before.size and @bits == before.bits and @rings.size == before.rings.size
+}
+
+// Whether what `before` had from `start` up to `end` is now `distance` further on.
+spec fn Chain.has_moved(self, before: Chain<T>, start: Int, end: Int, distance: Int) -> Bool {
+  start >= end
+    or (0 <= start
+      and end <= before.capacity()
+      and 0 <= start + distance
+      and end + distance <= @capacity()
+      and every position in start + distance..end + distance {
+        identical(@cell(position), before.cell(position - distance))
+      })
+}
+
+spec fn Chain.has_written(self, before: Chain<T>, at: Int, records: [T]) -> Bool {
+  @has_shape_of(before) and every position in 0..@size {
+    identical(
+      @cell(position),
+      if at <= position < at + records.size {
+        records[position - at]
+      } else {
+        before.cell(position)
+      },
+    )
+  }
+}
+
+spec fn Chain.is_in_one_ring(self, start: Int, count: Int) -> Bool {
+  0 <= start < @capacity() and wrapped(start, 1 << @bits) + count <= 1 << @bits
+}
+
+// Positions are in order of their rings, and then of their offsets.
+proof fn in_ring_order(a: Int, b: Int, bits: Int) {
+  require a >= 0, b >= 0, 1 <= bits <= 30
+
+  spec size = 1 << bits
+  spec a_start = a - wrapped(a, size)
+  spec b_start = b - wrapped(b, size)
+  claim if ring_number(a, bits) < ring_number(b, bits) { a_start + size <= b_start }
+  claim if ring_number(a, bits) == ring_number(b, bits) { a_start == b_start }
+  claim if ring_number(a, bits) > ring_number(b, bits) { a_start >= b_start + size }
+
+  scaling_keeps_order(ring_number(a, bits), ring_number(b, bits), size)
+}
+
+// Going less than a ring's length leads to the same ring or its neighbor.
+proof fn short_step(from: Int, distance: Int, bits: Int) {
+  require from >= 0, from + distance >= 0, 1 <= bits <= 30, distance.abs() < 1 << bits
+
+  spec size = 1 << bits
+  spec offset = wrapped(from, size) + distance
+  spec rings = if offset < 0 { -1 } else if offset >= size { 1 } else { 0 }
+  claim ring_number(from + distance, bits) == ring_number(from, bits) + rings
+  claim wrapped(from + distance, size) == wrapped(offset, size)
+
+  scaling_keeps_order(ring_number(from + distance, bits), ring_number(from, bits) + rings, size)
+}
+
+// Going by whole rings leads to the same offset.
+proof fn long_step(from: Int, rings: Int, bits: Int) {
+  require from >= 0, rings >= 0, 1 <= bits <= 30
+
+  spec to = from + (rings << bits)
+  claim ring_number(to, bits) == ring_number(from, bits) + rings
+  claim wrapped(to, 1 << bits) == wrapped(from, 1 << bits)
+
+  scaling_keeps_order(ring_number(to, bits), ring_number(from, bits) + rings, 1 << bits)
+}
+
+// Two chains differ by the record at `at` if their rings differ as a single edit leaves them. It
+// serves an insertion, and with the two swapped, a removal.
+proof fn one_apart<T: Plain>(shorter: Chain<T>, longer: Chain<T>, at: Int) {
+  require longer.bits == shorter.bits, longer.size == shorter.size + 1, 0 <= at <= shorter.size
+
+  spec bits = longer.bits
+  spec size = 1 << bits
+  spec first = ring_number(at, bits)
+  spec last = ring_number(shorter.size, bits)
+  spec offset = wrapped(at, size)
+  spec end = if first == last { wrapped(shorter.size, size) } else { size - 1 }
+
+  require first <= last, last < shorter.rings.size, last < longer.rings.size
+  require every k in 0..first { identical(longer.rings[k], shorter.rings[k]) }
+  require every i in 0..offset {
+    identical(longer.rings[first].items()[i], shorter.rings[first].items()[i])
+  }
+
+  require every i in offset..end {
+    identical(longer.rings[first].items()[i + 1], shorter.rings[first].items()[i])
+  }
+
+  require every k in first + 1..last + 1 {
+    identical(longer.rings[k].items()[0], shorter.rings[k - 1].items()[size - 1])
+  }
+
+  require every k in first + 1..last + 1 {
+    identical(longer.rings[k].items()[1..], shorter.rings[k].items()[..size - 1])
+  }
+
+  claim every position in 0..at { identical(longer.cell(position), shorter.cell(position)) } by {
+    in_ring_order(position, at, bits)
+  }
+
+  claim every position in at..shorter.size {
+    identical(longer.cell(position + 1), shorter.cell(position))
+  } by {
+    short_step(position, 1, bits)
+    in_ring_order(position, at, bits)
+    in_ring_order(position + 1, shorter.size, bits)
+    cases wrapped(position, size) == size - 1, ring_number(position, bits) == first
+  }
+}
