@@ -81,6 +81,10 @@ pub fn Chain.get(self, position: Int) -> edit T? {
 
 // Walks over a range as contiguous slices. None is empty, and a ring gives at most two.
 pub type Slices<T: Plain> { chain: read Chain<T>, next_position: Size, end: Size }
+  claim @next_position <= @end <= @chain.size
+
+// The records that the slices still to come will hold.
+pub spec fn Slices.unread(self) -> [T] { @chain.items()[@next_position..@end] }
 
 pub fn Chain.slices(self, start: Size, end: Size) -> Slices<T> {
   require start <= end <= @size
@@ -91,6 +95,11 @@ pub fn Chain.slices(self, start: Size, end: Size) -> Slices<T> {
 pub Slices<T: Plain> is Iterator {
   fn next(edit self) -> [T]? {
     claim result is none or (old @next_position < @next_position <= @end and @end == old @end)
+    claim if result is some(slice) {
+      slice.size > 0 and identical((old self).unread(), slice + @unread())
+    } else {
+      (old self).unread().size == 0 and @unread().size == 0
+    }
 
     if @next_position >= @end { return none }
     run = @chain.run(@next_position, @end)

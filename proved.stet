@@ -24,10 +24,35 @@ pub fn alternate(edit list: RingList<Int>, positions: [Int], inserts_first: Bool
   rebuilds
 }
 
-// Any position is safe to read, and every position in the list has a record.
+// Any position is safe to read, and gives what a plain list has there.
 pub fn read_at(list: RingList<Int>, position: Int) -> Int? {
   claim (result is not none) == (0 <= position < list.size())
+  claim result == list.items().get(position)
   claim never panics
 
   list.get(position)
+}
+
+// Changing a record in place changes that one and no other.
+pub fn overwrite(edit list: RingList<Int>, position: Int, record: Int) {
+  spec before = (old list).items()
+  claim list.items()
+    == if 0 <= position < before.size { before.with_item_at(position, record) } else { before }
+
+  if edit list.get(position) is some(place) { place = record }
+}
+
+// A loop over a range's slices meets exactly its records, in order.
+pub fn read_range(list: RingList<Int>, start: Int, end: Int) -> List<Int> {
+  require 0 <= start <= end <= list.size()
+  claim result == list.items()[start..end]
+
+  var records = List<Int>()
+  for slice in list.slices_in(start, end) {
+    invariant records + _rest.unread() == list.items()[start..end]
+
+    records.extend(slice)
+  }
+
+  records
 }

@@ -12,6 +12,13 @@ import ./sizing
 
 pub type RingList<T: Plain> { chain: Chain<T>, pub readonly record_bytes: Size }
 
+// The list's records, in order. The claims on each call are written in terms of this plain list.
+pub spec fn RingList.items(self) -> [T] {
+  claim result.size == @size()
+
+  @chain.items()
+}
+
 // The bytes that one edit moved. Only copies of records that were already in the list count.
 pub data Moved {
   shifted: Int = 0,  // Within the ring where the edit happened.
@@ -29,6 +36,8 @@ pub type Slices<T: Plain> = chain.Slices<T>
 // `record_bytes` is the size of a T. It's used to report what each edit moved, and to plan long
 // copies. A wrong one can't change what the list holds.
 pub fn RingList.new(record_bytes: Size) -> RingList<T> {
+  claim result.items().size == 0
+
   RingList { chain: Chain.new(sizing.min_bits, record_bytes), record_bytes }
 }
 
@@ -43,26 +52,39 @@ pub fn RingList.ring_size(self) -> Size { @chain.ring_size() }
 pub fn RingList.get(self, position: Int) -> edit T? { @chain.get(position) }
 
 // Iterates over all the records in order, as slices, without copying them. No slice is empty.
-pub fn RingList.slices(self) -> Slices<T> { @chain.slices(0, @size()) }
+pub fn RingList.slices(self) -> Slices<T> {
+  claim identical(result.unread(), @items())
+
+  @chain.slices(0, @size())
+}
 
 // Like `slices`, for the records from `start` up to but not including `end`.
 pub fn RingList.slices_in(self, start: Int, end: Int) -> Slices<T> {
   require 0 <= start <= end <= @size()
+  claim identical(result.unread(), @items()[start..end])
 
   @chain.slices(start, end)
 }
 
 // Copies the records to a plain list.
 pub fn RingList.list(self) -> List<T> {
+  claim identical(result, @items())
+
   var records = List<T>()
   records.reserve_exact(@size())
-  for slice in @slices() { records.extend(slice) }
+  for slice in @slices() {
+    invariant identical(records + _rest.unread(), @items())
+
+    records.extend(slice)
+  }
+
   records
 }
 
 // Inserts a record, so that its position is `at`.
 pub fn RingList.insert(edit self, at: Int, record: T) -> ignorable Moved {
   require 0 <= at <= @size()
+  claim identical(@items(), (old self).items()[..at] + [record] + (old self).items()[at..])
   claim @size() == (old self).size() + 1
   claim @was_fitted(old self, result)
 
@@ -72,6 +94,7 @@ pub fn RingList.insert(edit self, at: Int, record: T) -> ignorable Moved {
 }
 
 pub inline fn RingList.push(edit self, record: T) -> ignorable Moved {
+  claim identical(@items(), (old self).items() + [record])
   claim @size() == (old self).size() + 1
   claim @was_fitted(old self, result)
 
@@ -83,6 +106,7 @@ pub inline fn RingList.push(edit self, record: T) -> ignorable Moved {
 // Inserts records in order, so that the first one's position is `at`.
 pub fn RingList.insert_all(edit self, at: Int, records: [T]) -> ignorable Moved {
   require 0 <= at <= @size()
+  claim identical(@items(), (old self).items()[..at] + records + (old self).items()[at..])
   claim @size() == (old self).size() + records.size
   claim @was_fitted(old self, result)
 
@@ -91,10 +115,17 @@ pub fn RingList.insert_all(edit self, at: Int, records: [T]) -> ignorable Moved 
   @report(copies, rebuilt)
 }
 
-pub fn RingList.extend(edit self, records: [T]) -> ignorable Moved { @insert_all(@size(), records) }
+pub fn RingList.extend(edit self, records: [T]) -> ignorable Moved {
+  claim identical(@items(), (old self).items() + records)
+  claim @was_fitted(old self, result)
+
+  @insert_all(@size(), records)
+}
 
 pub fn RingList.remove(edit self, at: Int) -> ignorable Removed<T> {
   require 0 <= at < @size()
+  claim identical(@items(), (old self).items()[..at] + (old self).items()[at + 1..])
+  claim identical(result.record, (old self).items()[at])
   claim @size() == (old self).size() - 1
   claim @was_fitted(old self, result.moved)
 
@@ -106,6 +137,7 @@ pub fn RingList.remove(edit self, at: Int) -> ignorable Removed<T> {
 // Removes the records from `start` up to but not including `end`.
 pub fn RingList.remove_range(edit self, start: Int, end: Int) -> ignorable Moved {
   require 0 <= start <= end <= @size()
+  claim identical(@items(), (old self).items()[..start] + (old self).items()[end..])
   claim @size() == (old self).size() - (end - start)
   claim @was_fitted(old self, result)
 
