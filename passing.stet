@@ -93,7 +93,8 @@ pub inline fn pass_one_back<T: Plain>(edit rings: [Ring<T>], record: T) -> T {
 
 // Moves each ring's records by `distance`, so that some go to its neighbor. The ring at the leading
 // end only receives, and must have made room already. `record_bytes` only affects the speed.
-pub fn pass_along<T: Plain>(edit rings: [Ring<T>], distance: Int, record_bytes: Size) {
+// It isn't `pub`, since each user's release would then prove its `proved require` all over again.
+internal fn pass_along<T: Plain>(edit rings: [Ring<T>], distance: Int, record_bytes: Size) {
   require not rings.is_empty(), 0 < distance.abs() < rings[0].size()
   proved require is_row(rings, distance)
   claim has_passed(rings, old rings, distance)
