@@ -25,6 +25,8 @@
 
 ## Other rules
 - An edit of an empty range changes nothing and moves nothing.
+- A count of bytes that's too large for an Int, as only a wrong `record_bytes` can make it, is
+  reported as the largest Int.
 - A rebuild comes before an insertion and after a removal, when there's less to copy.
 - The list keeps at most one empty ring, and frees the rest as it shrinks. A rebuild frees each old
   ring as it goes, so it doesn't need the list's memory twice.

@@ -26,7 +26,7 @@ pub data Moved {
   rebuilt: Int = 0,  // To rings of a new size.
 }
 
-pub fn Moved.bytes(self) -> Int { @shifted + @passed + @rebuilt }
+pub fn Moved.bytes(self) -> Int { @shifted.saturating_add(@passed).saturating_add(@rebuilt) }
 
 pub data Removed<T: Plain> { record: T, moved: Moved }
 
@@ -154,11 +154,13 @@ inline fn RingList.fit_rings(edit self, size: Size) -> Size {
   @size()
 }
 
+// Only a wrong `record_bytes` can make a count too large for an Int. The edit has been made by now,
+// so that mustn't panic.
 fn RingList.report(self, copies: Copies, rebuilt: Size) -> Moved {
   Moved {
-    shifted: copies.shifted * @record_bytes,
-    passed: copies.passed * @record_bytes,
-    rebuilt: rebuilt * @record_bytes,
+    shifted: copies.shifted.saturating_mul(@record_bytes),
+    passed: copies.passed.saturating_mul(@record_bytes),
+    rebuilt: rebuilt.saturating_mul(@record_bytes),
   }
 }
 

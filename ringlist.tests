@@ -172,3 +172,12 @@ test "a wrong record size changes only the units of the reports" {
     expect list.slices().list() == right.slices().list()
   }
 }
+
+test "a record size that's far too large stops the reports at the largest Int" {
+  var list = RingList<Int>.new(record_bytes: 1 << 56)
+  list.extend(numbers(0, 1000))
+  moved = list.insert_all(5, numbers(-40, 0))
+  expect moved == Moved { shifted: 5 << 56, passed: Int.max_value() }
+  expect moved.bytes() == Int.max_value()
+  expect list.list() == numbers(0, 5) + numbers(-40, 0) + numbers(5, 1000)
+}
