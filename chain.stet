@@ -45,6 +45,43 @@ pub spec fn Chain.items(self) -> [T] {
   range_list(0, @size).map(position => @cell(position))
 }
 
+// Where a position's record is in memory, as a ring and one of its slots.
+pub spec fn Chain.address(self, position: Int) -> (Int, Int) {
+  require 0 <= position < @capacity()
+
+  index = ring_number(position, @bits)
+  (index, @rings[index].slot_of(wrapped(position, 1 << @bits)))
+}
+
+// What inserting or removing the record at `at` should copy, if there are `others` besides it. A
+// full ring's last record is passed on, so it's on neither side.
+pub spec fn single_copies(others: Int, at: Int, ring_size: Int) -> (Int, Int) {
+  require ring_size > 0
+
+  front = at % ring_size
+  back = min(others - at, ring_size - 1 - front)
+  (min(front, back), others / ring_size - at / ring_size)
+}
+
+// Whether those are the very records that are somewhere else in memory, when a chain with the
+// record at `at` is compared with one that lacks it.
+pub spec fn moved_only_those<T: Plain>(shorter: Chain<T>, longer: Chain<T>, at: Int) -> Bool {
+  ring_size = 1 << longer.bits
+  front = wrapped(at, ring_size)
+  back = min(shorter.size - at, ring_size - 1 - front)
+  longer.size == shorter.size + 1 and every position in 0..shorter.size {
+    is_shifted = if back <= front {
+      at <= position < at + back
+    } else {
+      at - front <= position < at
+    }
+
+    is_passed = position >= at and wrapped(position, ring_size) == ring_size - 1
+    has_moved = shorter.address(position) != longer.address(position + Int(position >= at))
+    has_moved == (is_shifted or is_passed)
+  }
+}
+
 pub spec fn ring_number(position: Int, bits: Int) -> Int {
   opaque
 
@@ -122,6 +159,8 @@ pub fn Chain.insert(edit self, at: Size, record: T) -> Copies {
   require at <= @size
   claim @bits == old @bits
   claim identical(@items(), (old self).items()[..at] + [record] + (old self).items()[at..])
+  claim (result.shifted, result.passed) == single_copies(old @size, at, @ring_size())
+  claim moved_only_those(old self, self, at)
 
   if @ring_of(@size) == @rings.size { @reserve(@size + 1, record) }
   spec reserved = self
@@ -145,6 +184,7 @@ pub fn Chain.insert(edit self, at: Size, record: T) -> Copies {
 pub inline fn Chain.push(edit self, record: T) {
   claim @bits == old @bits
   claim identical(@items(), (old self).items() + [record])
+  claim moved_only_those(old self, self, old @size)
 
   if @ring_of(@size) == @rings.size { @reserve(@size + 1, record) }
   @rings[@ring_of(@size)].set(@size, record)
@@ -156,6 +196,8 @@ pub fn Chain.remove(edit self, at: Size) -> (T, Copies) {
   claim @bits == old @bits
   claim identical(@items(), (old self).items()[..at] + (old self).items()[at + 1..])
   claim identical(result.0, (old self).items()[at])
+  claim (result.1.shifted, result.1.passed) == single_copies(@size, at, @ring_size())
+  claim moved_only_those(self, old self, at)
 
   first = @ring_of(at)
   last = @ring_of(@size - 1)
@@ -436,6 +478,7 @@ fn Chain.write(edit self, at: Size, records: [T]) {
 fn Chain.reserve(edit self, size: Size, filler: T) {
   claim size <= @rings.size << @bits
   claim @size == old @size and @bits == old @bits and @has_moved(old self, 0, @size, 0)
+  claim @has_kept_addresses(old self)
 
   while @rings.size < @rings_for(size) {
     invariant @rings.size >= old @rings.size and identical(@rings[..old @rings.size], old @rings)
@@ -448,6 +491,7 @@ fn Chain.reserve(edit self, size: Size, filler: T) {
 // Keeps one empty ring, or edits at a ring's edge would allocate and free one each time.
 fn Chain.free_unused_rings(edit self) {
   claim @size == old @size and @bits == old @bits and @has_moved(old self, 0, @size, 0)
+  claim @has_kept_addresses(old self)
 
   @rings.truncate(@rings_for(@size) + 1)
 }

@@ -37,16 +37,14 @@ const cached_rings = 512
 // Adds a record at the front of the first ring, and what falls off each ring's back at the front of
 // the next. Returns what falls off the last.
 pub inline fn pass_one_forward<T: Plain>(edit rings: [Ring<T>], record: T) -> T {
-  claim every k in 0..rings.size {
-    identical(rings[k].items(), pushed_front(old rings, record, k))
-  }
+  claim every k in 0..rings.size { is_pushed_front(rings[k], old rings, record, k) }
 
   claim identical(result, entering_front(old rings, record, rings.size))
 
   var carried = record
   prefetching = if rings.size > cached_rings { rings.size - single_rings_ahead } else { 0 }
   for index in 0..prefetching {
-    invariant is_pushed_front(rings, old rings, record, index)
+    invariant has_gone_forward(rings, old rings, record, index)
     invariant identical(carried, entering_front(old rings, record, index))
 
     rings[index + single_rings_ahead].prefetch_one(-1)
@@ -54,7 +52,7 @@ pub inline fn pass_one_forward<T: Plain>(edit rings: [Ring<T>], record: T) -> T 
   }
 
   for done, edit ring in rings[prefetching..] {
-    invariant is_pushed_front(rings, old rings, record, prefetching + done)
+    invariant has_gone_forward(rings, old rings, record, prefetching + done)
     invariant identical(carried, entering_front(old rings, record, prefetching + done))
 
     carried = ring.push_front(carried)
@@ -65,16 +63,14 @@ pub inline fn pass_one_forward<T: Plain>(edit rings: [Ring<T>], record: T) -> T 
 
 // The reverse of `pass_one_forward`, which starts at the back of the last ring.
 pub inline fn pass_one_back<T: Plain>(edit rings: [Ring<T>], record: T) -> T {
-  claim every k in 0..rings.size {
-    identical(rings[k].items(), pushed_back(old rings, record, k))
-  }
+  claim every k in 0..rings.size { is_pushed_back(rings[k], old rings, record, k) }
 
   claim identical(result, entering_back(old rings, record, -1))
 
   var carried = record
   rest = if rings.size > cached_rings { single_rings_ahead } else { rings.size }
   for index in reverse rest..rings.size {
-    invariant is_pushed_back(rings, old rings, record, index)
+    invariant has_gone_back(rings, old rings, record, index)
     invariant identical(carried, entering_back(old rings, record, index - 1))
 
     rings[index - single_rings_ahead].prefetch_one(0)
@@ -82,7 +78,7 @@ pub inline fn pass_one_back<T: Plain>(edit rings: [Ring<T>], record: T) -> T {
   }
 
   for index, edit ring in reverse rings[..rest] {
-    invariant is_pushed_back(rings, old rings, record, index)
+    invariant has_gone_back(rings, old rings, record, index)
     invariant identical(carried, entering_back(old rings, record, index - 1))
 
     carried = ring.push_back(carried)
@@ -281,17 +277,21 @@ pub spec fn entering_back<T: Plain>(rings: [Ring<T>], record: T, index: Int) -> 
   if 0 <= index + 1 < rings.size { rings[index + 1].items()[0] } else { record }
 }
 
-// What the ring at `index` holds after each of those passes.
-pub spec fn pushed_front<T: Plain>(rings: [Ring<T>], record: T, index: Int) -> [T] {
-  require 0 <= index < rings.size
+// Whether `ring` is what each of those passes makes of `before[k]`. Its head moves by one slot, so
+// that the records which stay in it needn't.
+pub spec fn is_pushed_front<T: Plain>(ring: Ring<T>, before: [Ring<T>], record: T, k: Int) -> Bool {
+  require 0 <= k < before.size
 
-  [entering_front(rings, record, index)] + rings[index].items()[..rings[index].size() - 1]
+  size = before[k].size()
+  identical(ring.items(), [entering_front(before, record, k)] + before[k].items()[..size - 1])
+    and ring.head == wrapped(before[k].head - 1, size)
 }
 
-pub spec fn pushed_back<T: Plain>(rings: [Ring<T>], record: T, index: Int) -> [T] {
-  require 0 <= index < rings.size
+pub spec fn is_pushed_back<T: Plain>(ring: Ring<T>, before: [Ring<T>], record: T, k: Int) -> Bool {
+  require 0 <= k < before.size
 
-  rings[index].items()[1..] + [entering_back(rings, record, index)]
+  identical(ring.items(), before[k].items()[1..] + [entering_back(before, record, k)])
+    and ring.head == wrapped(before[k].head + 1, before[k].size())
 }
 
 // Whether the rings are of one size, and longer than the distance.

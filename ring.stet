@@ -1,7 +1,7 @@
 // A circular buffer whose size is a power of two. A ring doesn't know which of its slots are in
 // use, so a vacant slot holds a stale record. An offset counts slots from the ring's head.
 
-pub type Ring<T: Plain> { slots: List<T>, head: Size }
+pub type Ring<T: Plain> { slots: List<T>, pub readonly head: Size }
   where slots.size.is_power_of_two() and head < slots.size
 
 // What the ring holds, in order of offset.
@@ -11,6 +11,14 @@ pub spec fn Ring.items(self) -> [T] {
   claim result.size == @slots.size
 
   @slots[@head..] + @slots[..@head]
+}
+
+// Which slot of the ring's memory holds the record at an offset.
+pub spec fn Ring.slot_of(self, offset: Int) -> Int {
+  require 0 <= offset < @slots.size
+  claim 0 <= result < @slots.size and identical(@slots[result], @items()[offset])
+
+  wrapped(@head + offset, @slots.size)
 }
 
 // The offset from 0 up to a ring's size that's the same as `offset`.
@@ -68,6 +76,7 @@ pub fn Ring.at(self, offset: Int) -> edit T { @slots[@slot(offset)] }
 pub inline fn Ring.set(edit self, offset: Int, record: T) {
   spec before = (old self).items()
   claim identical(@items(), before.with_item_at(wrapped(offset, before.size), record))
+  claim @head == old @head
 
   @at(offset) = record
 }
@@ -174,6 +183,7 @@ pub fn Ring.turn(edit self, distance: Int) {
   spec before = (old self).items()
   spec first = wrapped(-distance, before.size)
   claim identical(@items(), before[first..] + before[..first])
+  claim @head == wrapped(old @head + first, before.size)
 
   @head = @slot(-distance)
 }
@@ -183,6 +193,7 @@ pub fn Ring.push_front(edit self, record: T) -> T {
   spec before = (old self).items()
   claim identical(@items(), [record] + before[..before.size - 1])
   claim identical(result, before[before.size - 1])
+  claim @head == wrapped(old @head - 1, before.size)
 
   @turn(1)
   replace(edit @slots[@head], record)
@@ -193,6 +204,7 @@ pub fn Ring.push_back(edit self, record: T) -> T {
   spec before = (old self).items()
   claim identical(@items(), before[1..] + [record])
   claim identical(result, before[0])
+  claim @head == wrapped(old @head + 1, before.size)
 
   first = replace(edit @slots[@head], record)
   @turn(-1)
@@ -206,6 +218,7 @@ pub fn Ring.slide(edit self, front: Size, start: Size, count: Size, distance: In
   require front <= start, start + count <= @size()
   require count == 0 or (front <= start + distance and start + distance + count <= @size())
   claim result == min(front, count)
+  claim @head == if count <= front { old @head } else { wrapped(old @head - distance, @size()) }
   claim @size() == (old self).size()
   claim every i in 0..front { identical(@items()[i], (old self).items()[i]) }
   claim every i in start + distance..start + distance + count {

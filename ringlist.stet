@@ -7,10 +7,11 @@
 
 pub module
 
-import ./chain { Chain, Copies }
+import ./chain { Chain, Copies, moved_only_those, single_copies }
 import ./sizing
 
 pub type RingList<T: Plain> { chain: Chain<T>, pub readonly record_bytes: Size }
+  claim every method except [get] { @record_bytes == old @record_bytes }
 
 // The list's records, in order. The claims on each call are written in terms of this plain list.
 pub spec fn RingList.items(self) -> [T] {
@@ -36,7 +37,7 @@ pub type Slices<T: Plain> = chain.Slices<T>
 // `record_bytes` is the size of a T. It's used to report what each edit moved, and to plan long
 // copies. A wrong one can't change what the list holds.
 pub fn RingList.new(record_bytes: Size) -> RingList<T> {
-  claim result.items().size == 0
+  claim result.items().size == 0 and result.record_bytes == record_bytes
 
   RingList { chain: Chain.new(sizing.min_bits, record_bytes), record_bytes }
 }
@@ -87,6 +88,7 @@ pub fn RingList.insert(edit self, at: Int, record: T) -> ignorable Moved {
   claim identical(@items(), (old self).items()[..at] + [record] + (old self).items()[at..])
   claim @size() == (old self).size() + 1
   claim @was_fitted(old self, result)
+  claim is_single_edit(old self, self, at, result)
 
   rebuilt = @fit_rings(@size() + 1)
   copies = @chain.insert(at, record)
@@ -97,6 +99,7 @@ pub inline fn RingList.push(edit self, record: T) -> ignorable Moved {
   claim identical(@items(), (old self).items() + [record])
   claim @size() == (old self).size() + 1
   claim @was_fitted(old self, result)
+  claim is_single_edit(old self, self, (old self).size(), result)
 
   rebuilt = @fit_rings(@size() + 1)
   @chain.push(record)
@@ -128,6 +131,7 @@ pub fn RingList.remove(edit self, at: Int) -> ignorable Removed<T> {
   claim identical(result.record, (old self).items()[at])
   claim @size() == (old self).size() - 1
   claim @was_fitted(old self, result.moved)
+  claim is_single_edit(self, old self, at, result.moved)
 
   (record, copies) = @chain.remove(at)
   rebuilt = @fit_rings(@size())
@@ -165,11 +169,34 @@ fn RingList.report(self, copies: Copies, rebuilt: Size) -> Moved {
 }
 
 // Whether an edit left the list with rings that suit its size. It may only have changed them if the
-// old ones no longer did, and then the new ones must last until the list has doubled or halved.
+// old ones no longer did, and then the new ones must last until the list has doubled or halved. A
+// rebuild is reported as copying the list when it was shorter.
 pub spec fn RingList.was_fitted(self, before: RingList<T>, moved: Moved) -> Bool {
   if sizing.suits(before.ring_size(), @size()) {
     @ring_size() == before.ring_size() and moved.rebuilt == 0
   } else {
-    sizing.suits(@ring_size(), @size() / 2) and sizing.suits(@ring_size(), max(2 * @size(), 1))
+    sizing.suits(@ring_size(), @size() / 2)
+      and sizing.suits(@ring_size(), max(2 * @size(), 1))
+      and moved.rebuilt == @in_bytes(min(before.size(), @size()))
   }
+}
+
+// Whether inserting or removing the record at `at` shifted the shorter side of its ring, and passed
+// one record through each later ring. `longer` is the list with that record, whose rings are the
+// ones that were edited. Unless the list was rebuilt, every other record is where it was in memory.
+pub spec fn is_single_edit<T: Plain>(
+  shorter: RingList<T>,
+  longer: RingList<T>,
+  at: Int,
+  moved: Moved,
+) -> Bool {
+  (shifted, passed) = single_copies(shorter.size(), at, longer.ring_size())
+  moved.shifted == longer.in_bytes(shifted)
+    and moved.passed == longer.in_bytes(passed)
+    and (shorter.ring_size() != longer.ring_size()
+      or moved_only_those(shorter.chain, longer.chain, at))
+}
+
+pub spec fn RingList.in_bytes(self, records: Int) -> Int {
+  min(records * @record_bytes, Int.max_value())
 }

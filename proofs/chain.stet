@@ -17,6 +17,11 @@ spec fn Chain.has_moved(self, before: Chain<T>, start: Int, end: Int, distance: 
       })
 }
 
+spec fn Chain.has_kept_addresses(self, before: Chain<T>) -> Bool {
+  @size == before.size
+    and every position in 0..@size { @address(position) == before.address(position) }
+}
+
 spec fn Chain.has_written(self, before: Chain<T>, at: Int, records: [T]) -> Bool {
   @has_shape_of(before) and every position in 0..@size {
     identical(
@@ -102,6 +107,13 @@ proof fn one_apart<T: Plain>(shorter: Chain<T>, longer: Chain<T>, at: Int) {
     identical(longer.rings[k].items()[1..], shorter.rings[k].items()[..size - 1])
   }
 
+  spec turn = if end - offset <= offset { 0 } else { 1 }
+
+  require longer.rings[first].head == wrapped(shorter.rings[first].head - turn, size)
+  require every k in first + 1..last + 1 {
+    longer.rings[k].head == wrapped(shorter.rings[k].head - 1, size)
+  }
+
   claim every position in 0..at { identical(longer.cell(position), shorter.cell(position)) } by {
     in_ring_order(position, at, bits)
   }
@@ -113,5 +125,25 @@ proof fn one_apart<T: Plain>(shorter: Chain<T>, longer: Chain<T>, at: Int) {
     in_ring_order(position, at, bits)
     in_ring_order(position + 1, shorter.size, bits)
     cases wrapped(position, size) == size - 1, ring_number(position, bits) == first
+  }
+
+  claim moved_only_those(shorter, longer, at) by {
+    in_ring_order(at, shorter.size, bits)
+    prove every position in 0..at {
+      (shorter.address(position) != longer.address(position))
+        == (turn == 1 and position >= at - offset)
+    } by {
+      in_ring_order(position, at, bits)
+    }
+
+    prove every position in at..shorter.size {
+      (shorter.address(position) != longer.address(position + 1))
+        == (turn == 0 and position < at + end - offset or wrapped(position, size) == size - 1)
+    } by {
+      short_step(position, 1, bits)
+      in_ring_order(position, at, bits)
+      in_ring_order(position + 1, shorter.size, bits)
+      cases wrapped(position, size) == size - 1, ring_number(position, bits) == first
+    }
   }
 }

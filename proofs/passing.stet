@@ -2,7 +2,7 @@
 part of passing
 
 // A single record has gone forward through the rings up to `end`.
-spec fn is_pushed_front<T: Plain>(
+spec fn has_gone_forward<T: Plain>(
   rings: [Ring<T>],
   before: [Ring<T>],
   record: T,
@@ -10,7 +10,7 @@ spec fn is_pushed_front<T: Plain>(
 ) -> Bool {
   rings.size == before.size and every k in 0..rings.size {
     if k < end {
-      identical(rings[k].items(), pushed_front(before, record, k))
+      is_pushed_front(rings[k], before, record, k)
     } else {
       identical(rings[k], before[k])
     }
@@ -18,7 +18,7 @@ spec fn is_pushed_front<T: Plain>(
 }
 
 // A single record has gone back through the rings from `start` on.
-spec fn is_pushed_back<T: Plain>(
+spec fn has_gone_back<T: Plain>(
   rings: [Ring<T>],
   before: [Ring<T>],
   record: T,
@@ -26,7 +26,7 @@ spec fn is_pushed_back<T: Plain>(
 ) -> Bool {
   rings.size == before.size and every k in 0..rings.size {
     if k >= start {
-      identical(rings[k].items(), pushed_back(before, record, k))
+      is_pushed_back(rings[k], before, record, k)
     } else {
       identical(rings[k], before[k])
     }
