@@ -82,6 +82,35 @@ pub spec fn moved_only_those<T: Plain>(shorter: Chain<T>, longer: Chain<T>, at: 
   }
 }
 
+// Whether an edit of `count` records at `at` shifted the shorter side of its ring, if there are
+// `others` besides them. An edit of over half a ring may split or join rings, and then the back
+// side is the rest of the ring. Otherwise it's just the records that stay in the ring.
+pub spec fn is_shorter_side(
+  shifted: Int,
+  others: Int,
+  at: Int,
+  count: Int,
+  ring_size: Int,
+) -> Bool {
+  require ring_size > 0
+
+  front = wrapped(at, ring_size)
+  back = min(others - at, ring_size - front)
+  staying = min(back, max(ring_size - front - count, 0))
+  (count == 0 and shifted == 0)
+    or (0 < count < ring_size and shifted == min(front, staying))
+    or (2 * count > ring_size and shifted == min(front, back))
+}
+
+// The most records that moving `back_size` of them by `distance` can pass from ring to ring.
+pub spec fn most_passed(distance: Int, back_size: Int, ring_size: Int) -> Int {
+  opaque
+
+  require ring_size > 0
+
+  distance * back_size.ceil_div(ring_size)
+}
+
 pub spec fn ring_number(position: Int, bits: Int) -> Int {
   opaque
 
@@ -223,6 +252,10 @@ pub fn Chain.insert_all(edit self, at: Size, records: [T]) -> Copies {
   require at <= @size
   claim @size == old @size + records.size and @bits == old @bits
   claim identical(@items(), (old self).items()[..at] + records + (old self).items()[at..])
+  claim is_shorter_side(result.shifted, old @size, at, records.size, @ring_size())
+  claim 0
+    <= result.passed
+    <= most_passed(wrapped(records.size, @ring_size()), old @size - at, @ring_size())
 
   filler = records.first() else return Copies {}
   whole_rings = @whole_rings_for(records.size, back_size: @size - at)
@@ -242,6 +275,10 @@ pub fn Chain.remove_range(edit self, start: Size, end: Size) -> Copies {
   require start <= end <= @size
   claim @size == old @size - (end - start) and @bits == old @bits
   claim identical(@items(), (old self).items()[..start] + (old self).items()[end..])
+  claim is_shorter_side(result.shifted, @size, start, end - start, @ring_size())
+  claim 0
+    <= result.passed
+    <= most_passed(wrapped(end - start, @ring_size()), @size - start, @ring_size())
 
   if start == end { return Copies {} }
   whole_rings = @whole_rings_for(end - start, back_size: @size - end)
@@ -260,7 +297,9 @@ pub fn Chain.remove_range(edit self, start: Size, end: Size) -> Copies {
 // fills its last ring, it's cheaper to round up and pass the rest the other way. That can cost up
 // to a ring's worth of extra copies at the edit, so it's only done if it saves as many.
 fn Chain.whole_rings_for(self, count: Size, back_size: Size) -> Size {
-  claim (count - (result << @bits)).abs() < 1 << @bits
+  spec distance = count - (result << @bits)
+  spec rest = wrapped(count, 1 << @bits)
+  claim distance == rest or (2 * rest > 1 << @bits and distance == rest - (1 << @bits))
 
   saved_in_each_ring = 2 * @offset_of(count) - @ring_size()
   (count >> @bits) + Int(saved_in_each_ring * (back_size >> @bits) >= @ring_size())
@@ -292,6 +331,7 @@ fn Chain.open_rings(edit self, at: Size, count: Size, filler: T) -> Size {
   proved require at <= @size
   claim @size == old @size + (count << @bits) and @bits == old @bits
   claim @has_moved(old self, 0, at, 0) and @has_moved(old self, at, old @size, count << @bits)
+  claim result == if count == 0 { 0 } else { shorter_side(old @size, at, 1 << @bits) }
 
   if count == 0 { return 0 }
   gap = count << @bits
@@ -310,6 +350,7 @@ fn Chain.close_rings(edit self, at: Size, count: Size) -> Size {
   claim @size == old @size - (count << @bits) and @bits == old @bits
   claim @has_moved(old self, 0, at, 0)
     and @has_moved(old self, at + (count << @bits), old @size, -(count << @bits))
+  claim result == if count == 0 { 0 } else { shorter_side(@size, at, 1 << @bits) }
 
   if count == 0 { return 0 }
   gap = count << @bits
@@ -356,11 +397,27 @@ fn Chain.slide(edit self, front_end: Size, back_start: Size, distance: Int) -> C
   claim @size == old @size + distance and @bits == old @bits
   claim @has_moved(old self, 0, front_end, 0)
     and @has_moved(old self, back_start, old @size, distance)
+  claim result.shifted
+    == if distance == 0 or back_start == old @size {
+      0
+    } else {
+      shifted_in_ring(
+        back_start - wrapped(back_start, 1 << @bits),
+        1 << @bits,
+        front_end,
+        back_start,
+        old @size,
+        distance,
+      )
+    }
+
+  claim 0 <= result.passed <= most_passed(distance.abs(), old @size - back_start, 1 << @bits)
 
   var copies = Copies {}
   if distance != 0 and back_start < @size {
     first = @ring_of(back_start)
     last = @ring_of(@size - 1)
+    proof most_passed_by_ring(distance.abs(), back_start, @size, @bits)
 
     // A ring has to make room before its neighbor passes records to it.
     (leading, trailing) = if distance > 0 { (last, first) } else { (first, last) }
@@ -413,6 +470,11 @@ fn Chain.slide_ring(
   claim @has_moved(old self, from, to, distance) and @has_moved(old self, 0, front_end, 0)
   claim @has_moved(old self, 0, min(low, from + distance), 0)
   claim @has_moved(old self, max(high, to + distance), @capacity(), 0)
+  claim result.shifted == shifted_in_ring(low, 1 << @bits, front_end, back_start, @size, distance)
+  claim result.passed == max(
+    if distance > 0 { to - max(from, high - distance) } else { min(to, low - distance) - from },
+    0,
+  )
 
   ring_start = index << @bits
   ring_end = ring_start + @ring_size()

@@ -7,7 +7,7 @@
 
 pub module
 
-import ./chain { Chain, Copies, moved_only_those, single_copies }
+import ./chain { Chain, Copies, is_shorter_side, most_passed, moved_only_those, single_copies }
 import ./sizing
 
 pub type RingList<T: Plain> { chain: Chain<T>, pub readonly record_bytes: Size }
@@ -112,6 +112,7 @@ pub fn RingList.insert_all(edit self, at: Int, records: [T]) -> ignorable Moved 
   claim identical(@items(), (old self).items()[..at] + records + (old self).items()[at..])
   claim @size() == (old self).size() + records.size
   claim @was_fitted(old self, result)
+  claim is_range_edit(old self, self, at, result)
 
   rebuilt = @fit_rings(@size() + records.size)
   copies = @chain.insert_all(at, records)
@@ -121,6 +122,7 @@ pub fn RingList.insert_all(edit self, at: Int, records: [T]) -> ignorable Moved 
 pub fn RingList.extend(edit self, records: [T]) -> ignorable Moved {
   claim identical(@items(), (old self).items() + records)
   claim @was_fitted(old self, result)
+  claim result.shifted == 0 and result.passed == 0
 
   @insert_all(@size(), records)
 }
@@ -144,6 +146,7 @@ pub fn RingList.remove_range(edit self, start: Int, end: Int) -> ignorable Moved
   claim identical(@items(), (old self).items()[..start] + (old self).items()[end..])
   claim @size() == (old self).size() - (end - start)
   claim @was_fitted(old self, result)
+  claim is_range_edit(self, old self, start, result)
 
   copies = @chain.remove_range(start, end)
   rebuilt = @fit_rings(@size())
@@ -195,6 +198,25 @@ pub spec fn is_single_edit<T: Plain>(
     and moved.passed == longer.in_bytes(passed)
     and (shorter.ring_size() != longer.ring_size()
       or moved_only_those(shorter.chain, longer.chain, at))
+}
+
+// Whether inserting or removing a range at `at` shifted the shorter side of its ring, and passed on
+// no more than what's left over from whole rings, for each ring's worth of later records.
+pub spec fn is_range_edit<T: Plain>(
+  shorter: RingList<T>,
+  longer: RingList<T>,
+  at: Int,
+  moved: Moved,
+) -> Bool {
+  count = longer.size() - shorter.size()
+  ring_size = longer.ring_size()
+  any shifted in 0..ring_size / 2 + 1 {
+    is_shorter_side(shifted, shorter.size(), at, count, ring_size)
+      and moved.shifted == longer.in_bytes(shifted)
+  }
+    and 0
+      <= moved.passed
+      <= longer.in_bytes(most_passed(count % ring_size, shorter.size() - at, ring_size))
 }
 
 pub spec fn RingList.in_bytes(self, records: Int) -> Int {

@@ -39,6 +39,28 @@ spec fn Chain.is_in_one_ring(self, start: Int, count: Int) -> Bool {
   0 <= start < @capacity() and wrapped(start, 1 << @bits) + count <= 1 << @bits
 }
 
+// The shorter side of a ring that's cut at `at`.
+spec fn shorter_side(size: Int, at: Int, ring_size: Int) -> Int {
+  require ring_size > 0
+
+  front = wrapped(at, ring_size)
+  min(front, min(size - at, ring_size - front))
+}
+
+// The shorter side in a slide's ring, whose first position is `low`.
+spec fn shifted_in_ring(
+  low: Int,
+  ring_size: Int,
+  front_end: Int,
+  back_start: Int,
+  size: Int,
+  distance: Int,
+) -> Int {
+  high = low + ring_size
+  staying = min(size, min(high, high - distance)) - max(back_start, max(low, low - distance))
+  max(min(front_end - low, staying), 0)
+}
+
 // Positions are in order of their rings, and then of their offsets.
 proof fn in_ring_order(a: Int, b: Int, bits: Int) {
   require a >= 0, b >= 0, 1 <= bits <= 30
@@ -146,4 +168,18 @@ proof fn one_apart<T: Plain>(shorter: Chain<T>, longer: Chain<T>, at: Int) {
       cases wrapped(position, size) == size - 1, ring_number(position, bits) == first
     }
   }
+}
+
+// The limit allows `distance` records for each ring between a range's first and last. Those two
+// share one such allowance, unless they hold more than a ring's worth together.
+proof fn most_passed_by_ring(distance: Int, start: Int, end: Int, bits: Int) {
+  require 0 <= start < end, 1 <= bits <= 30
+
+  spec size = 1 << bits
+  spec between = ring_number(end - 1, bits) - ring_number(start, bits) - 1
+  spec is_more = wrapped(end - 1, size) >= wrapped(start, size)
+  claim most_passed(distance, end - start, size)
+    == between * distance + if is_more { 2 * distance } else { distance }
+
+  prove (end - start).ceil_div(size) == between + if is_more { 2 } else { 1 } by { cases bits }
 }
