@@ -9,10 +9,13 @@ import ./ring { Ring, wrapped }
 // Rings hold 2^bits records. The upper limit is what a list of the largest Size needs.
 pub type RingBits = Int where 1 <= it <= 30
 
+// A list holds no more records than a plain List can, which keeps the sums of positions in range.
+pub const max_size = Size.max_items()
+
 // How many records an edit copied within the ring where it happened, and from ring to ring.
 pub data Copies { shifted: Int = 0, passed: Int = 0 }
 
-fn Copies.add(edit self, more: Copies) {
+inline fn Copies.add(edit self, more: Copies) {
   @shifted += more.shifted
   @passed += more.passed
 }
@@ -184,8 +187,11 @@ fn Chain.run(self, start: Size, end: Size) -> [T] {
   @rings[@ring_of(start)].run(offset, min(end - start, @ring_size() - offset))
 }
 
-pub fn Chain.insert(edit self, at: Size, record: T) -> Copies {
+internal fn Chain.insert(edit self, at: Size, record: T) -> Copies {
   require at <= @size
+  proved require @size < max_size
+  claim never panics
+  claim terminates
   claim @bits == old @bits
   claim identical(@items(), (old self).items()[..at] + [record] + (old self).items()[at..])
   claim (result.shifted, result.passed) == single_copies(old @size, at, @ring_size())
@@ -210,7 +216,8 @@ pub fn Chain.insert(edit self, at: Size, record: T) -> Copies {
   Copies { shifted, passed: last - first }
 }
 
-pub inline fn Chain.push(edit self, record: T) {
+internal inline fn Chain.push(edit self, record: T) {
+  proved require @size < max_size
   claim @bits == old @bits
   claim identical(@items(), (old self).items() + [record])
   claim moved_only_those(old self, self, old @size)
@@ -222,6 +229,8 @@ pub inline fn Chain.push(edit self, record: T) {
 
 pub fn Chain.remove(edit self, at: Size) -> (T, Copies) {
   require at < @size
+  claim never panics
+  claim terminates
   claim @bits == old @bits
   claim identical(@items(), (old self).items()[..at] + (old self).items()[at + 1..])
   claim identical(result.0, (old self).items()[at])
@@ -248,8 +257,11 @@ pub fn Chain.remove(edit self, at: Size) -> (T, Copies) {
 
 // Makes most of the room by adding whole rings, which leaves the later rings' records alone, and
 // the rest by sliding.
-pub fn Chain.insert_all(edit self, at: Size, records: [T]) -> Copies {
+internal fn Chain.insert_all(edit self, at: Size, records: [T]) -> Copies {
   require at <= @size
+  proved require @size + records.size <= max_size
+  claim never panics
+  claim terminates
   claim @size == old @size + records.size and @bits == old @bits
   claim identical(@items(), (old self).items()[..at] + records + (old self).items()[at..])
   claim is_shorter_side(result.shifted, old @size, at, records.size, @ring_size())
@@ -271,8 +283,11 @@ pub fn Chain.insert_all(edit self, at: Size, records: [T]) -> Copies {
 }
 
 // The reverse of `insert_all`: it slides until the gap is a whole number of rings, and drops those.
-pub fn Chain.remove_range(edit self, start: Size, end: Size) -> Copies {
+internal fn Chain.remove_range(edit self, start: Size, end: Size) -> Copies {
   require start <= end <= @size
+  proved require @size <= max_size
+  claim never panics
+  claim terminates
   claim @size == old @size - (end - start) and @bits == old @bits
   claim identical(@items(), (old self).items()[..start] + (old self).items()[end..])
   claim is_shorter_side(result.shifted, @size, start, end - start, @ring_size())
@@ -307,7 +322,10 @@ fn Chain.whole_rings_for(self, count: Size, back_size: Size) -> Size {
 
 // Copies every record to rings of another size. Each old ring is freed as soon as it's been
 // copied, so that the list is never in memory twice.
-pub fn Chain.rebuild(edit self, bits: RingBits) {
+internal fn Chain.rebuild(edit self, bits: RingBits) {
+  proved require @size <= max_size
+  claim never panics
+  claim terminates
   claim @bits == bits and @size == old @size
   claim identical(@items(), (old self).items())
 
@@ -328,7 +346,7 @@ pub fn Chain.rebuild(edit self, bits: RingBits) {
 // Opens a gap of `count` rings at a position, by splitting its ring in two. The longer side keeps
 // the ring, and the shorter side is copied to a new one. Returns how many records were copied.
 fn Chain.open_rings(edit self, at: Size, count: Size, filler: T) -> Size {
-  proved require at <= @size
+  proved require at <= @size and @size + (count << @bits) <= 2 * max_size
   claim @size == old @size + (count << @bits) and @bits == old @bits
   claim @has_moved(old self, 0, at, 0) and @has_moved(old self, at, old @size, count << @bits)
   claim result == if count == 0 { 0 } else { shorter_side(old @size, at, 1 << @bits) }
@@ -392,8 +410,10 @@ fn Chain.close_rings(edit self, at: Size, count: Size) -> Size {
 // match. The records before `front_end` keep their positions. Those in between are a gap.
 fn Chain.slide(edit self, front_end: Size, back_start: Size, distance: Int) -> Copies {
   require @size + distance <= @rings.size << @bits
-  proved require distance.abs() < 1 << @bits and back_start <= @size
+  proved require distance.abs() < 1 << @bits and back_start <= @size <= 2 * max_size
   proved require front_end <= back_start and front_end <= back_start + distance
+  claim never panics
+  claim terminates
   claim @size == old @size + distance and @bits == old @bits
   claim @has_moved(old self, 0, front_end, 0)
     and @has_moved(old self, back_start, old @size, distance)
@@ -438,7 +458,9 @@ fn Chain.slide(edit self, front_end: Size, back_start: Size, distance: Int) -> C
 inline fn Chain.pass_along(edit self, start: Size, end: Size, distance: Int) {
   spec from = (if distance > 0 { start } else { start + 1 }) << old @bits
   spec to = (if distance > 0 { end - 1 } else { end }) << old @bits
-  proved require start < end <= @rings.size and 0 < distance.abs() < 1 << @bits
+  proved require start < end <= @rings.size
+    and (end - start) << @bits <= 2 * max_size
+    and 0 < distance.abs() < 1 << @bits
   claim @has_shape_of(old self)
   claim @has_moved(old self, from, to, distance)
   claim @has_moved(old self, 0, if from < to { min(from, from + distance) } else { @capacity() }, 0)

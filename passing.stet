@@ -94,6 +94,8 @@ internal fn pass_along<T: Plain>(edit rings: [Ring<T>], distance: Int, record_by
   require not rings.is_empty(), 0 < distance.abs() < rings[0].size()
   proved require is_row(rings, distance)
   claim has_passed(rings, old rings, distance)
+  claim never panics
+  claim terminates
 
   bytes = max(record_bytes, 1)
   is_shared = rings.size >= 2 * part_rings
@@ -109,8 +111,10 @@ internal fn pass_along<T: Plain>(edit rings: [Ring<T>], distance: Int, record_by
 // Cuts the row into parts for several cores. A part can't write to the next one, so it holds back
 // the records that leave it, and those are delivered once every part has made room.
 fn pass_in_parts<T: Plain>(edit rings: [Ring<T>], distance: Int, bytes: Size) {
-  proved require is_row(rings, distance)
+  proved require is_row(rings, distance) and bytes > 0
   claim has_passed(rings, old rings, distance)
+  claim never panics
+  claim terminates
 
   count = distance.abs()
   leaving = first_leaving(distance)
@@ -159,8 +163,10 @@ fn pass_in_parts<T: Plain>(edit rings: [Ring<T>], distance: Int, bytes: Size) {
 }
 
 fn pass_on_one_core<T: Plain>(edit rings: [Ring<T>], distance: Int, bytes: Size) {
-  proved require is_row(rings, distance)
+  proved require is_row(rings, distance) and bytes > 0
   claim has_passed(rings, old rings, distance)
+  claim never panics
+  claim terminates
 
   line = max(line_bytes / bytes, 1)
   if rings.size * rings[0].size() <= cached_bytes / bytes {
@@ -193,6 +199,8 @@ inline fn hand_over<T: Plain>(edit rings: [Ring<T>], index: Int, distance: Int) 
 fn pass_in_turn<T: Plain>(edit rings: [Ring<T>], distance: Int) {
   proved require is_row(rings, distance)
   claim has_passed(rings, old rings, distance)
+  claim never panics
+  claim terminates
 
   for place in 1..rings.size {
     invariant has_reached(rings, old rings, distance, place, place, 0)
@@ -203,8 +211,10 @@ fn pass_in_turn<T: Plain>(edit rings: [Ring<T>], distance: Int) {
 
 // The processor can't foresee where each ring's records start, so they're asked for in advance.
 fn pass_with_prefetch<T: Plain>(edit rings: [Ring<T>], distance: Int, line: Size) {
-  proved require is_row(rings, distance)
+  proved require is_row(rings, distance) and 0 < line <= line_bytes
   claim has_passed(rings, old rings, distance)
+  claim never panics
+  claim terminates
 
   wanted = min(distance.abs(), lines_ahead * line)
   for place in 1..rings.size {
@@ -224,6 +234,8 @@ fn pass_in_tiles<T: Plain>(edit rings: [Ring<T>], distance: Int, width: Size) {
   require width > 0
   proved require is_row(rings, distance)
   claim has_passed(rings, old rings, distance)
+  claim never panics
+  claim terminates
 
   count = distance.abs()
   arriving = first_leaving(distance) + distance
@@ -294,10 +306,11 @@ pub spec fn is_pushed_back<T: Plain>(ring: Ring<T>, before: [Ring<T>], record: T
     and ring.head == wrapped(before[k].head + 1, before[k].size())
 }
 
-// Whether the rings are of one size, and longer than the distance.
+// Whether the rings are of one size, and longer than the distance, and their slots can be counted.
 pub spec fn is_row<T: Plain>(rings: [Ring<T>], distance: Int) -> Bool {
   rings.size > 0
     and 0 < distance.abs() < rings[0].size()
+    and rings.size * rings[0].size() <= 1 << 56
     and every k in 0..rings.size { rings[k].size() == rings[0].size() }
 }
 

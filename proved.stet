@@ -36,6 +36,7 @@ pub fn read_at(list: RingList<Int>, position: Int) -> Int? {
 // Changing a record in place changes that one and no other.
 pub fn overwrite(edit list: RingList<Int>, position: Int, record: Int) {
   spec before = (old list).items()
+  claim never panics
   claim list.items()
     == if 0 <= position < before.size { before.with_item_at(position, record) } else { before }
 
@@ -46,6 +47,8 @@ pub fn overwrite(edit list: RingList<Int>, position: Int, record: Int) {
 pub fn read_range(list: RingList<Int>, start: Int, end: Int) -> List<Int> {
   require 0 <= start <= end <= list.size()
   claim result == list.items()[start..end]
+  claim never panics
+  claim terminates
 
   var records = List<Int>()
   for slice in list.slices_in(start, end) {

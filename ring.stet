@@ -21,6 +21,9 @@ pub spec fn Ring.slot_of(self, offset: Int) -> Int {
   wrapped(@head + offset, @slots.size)
 }
 
+// Whether a number is small enough that adding a Size to it can't overflow.
+pub spec fn is_offset(number: Int) -> Bool { number.abs() <= 1 << 60 }
+
 // The offset from 0 up to a ring's size that's the same as `offset`.
 pub spec fn wrapped(offset: Int, size: Int) -> Int {
   opaque
@@ -91,7 +94,8 @@ pub fn Ring.run(self, offset: Int, count: Size) -> [T] {
 }
 
 // Copies `count` records from `offset` on to the end of a list.
-pub fn Ring.append_to(self, edit list: List<T>, offset: Int, count: Size) {
+internal fn Ring.append_to(self, edit list: List<T>, offset: Int, count: Size) {
+  proved require is_offset(offset)
   spec start = wrapped(offset, @size())
   claim if start + count <= @size() { identical(list, old list + @items()[start..start + count]) }
 
@@ -127,13 +131,14 @@ pub fn Ring.write(edit self, offset: Int, records: [T]) {
   @slots[..records.size - unwrapped].copy_from(records[unwrapped..])
 }
 
-pub inline fn Ring.copy_from(
+internal inline fn Ring.copy_from(
   edit self,
   offset: Int,
   source: Ring<T>,
   source_offset: Int,
   count: Size,
 ) {
+  proved require is_offset(offset) and is_offset(source_offset)
   spec first = wrapped(offset, (old self).size())
   spec source_first = wrapped(source_offset, source.size())
   spec before = (old self).items()
@@ -179,7 +184,8 @@ pub inline fn Ring.copy_from(
 }
 
 // Adds `distance` to every record's offset, without copying any.
-pub fn Ring.turn(edit self, distance: Int) {
+internal fn Ring.turn(edit self, distance: Int) {
+  proved require is_offset(distance)
   spec before = (old self).items()
   spec first = wrapped(-distance, before.size)
   claim identical(@items(), before[first..] + before[..first])
@@ -214,9 +220,12 @@ pub fn Ring.push_back(edit self, record: T) -> T {
 // Moves the `count` records at `start` by `distance`, and keeps the first `front` records at their
 // offsets. Only the shorter of those two sides is copied: moving the front the other way, and the
 // head with it, has the same effect as moving the back. Returns how many records were copied.
-pub fn Ring.slide(edit self, front: Size, start: Size, count: Size, distance: Int) -> Size {
+internal fn Ring.slide(edit self, front: Size, start: Size, count: Size, distance: Int) -> Size {
   require front <= start, start + count <= @size()
   require count == 0 or (front <= start + distance and start + distance + count <= @size())
+  proved require is_offset(distance)
+  claim never panics
+  claim terminates
   claim result == min(front, count)
   claim @head == if count <= front { old @head } else { wrapped(old @head - distance, @size()) }
   claim @size() == (old self).size()

@@ -7,10 +7,13 @@
 
 pub module
 
-import ./chain { Chain, Copies, is_shorter_side, most_passed, moved_only_those, single_copies }
+import ./chain {
+  Chain, Copies, is_shorter_side, max_size, most_passed, moved_only_those, single_copies,
+}
 import ./sizing
 
 pub type RingList<T: Plain> { chain: Chain<T>, pub readonly record_bytes: Size }
+  claim @chain.size <= max_size
   claim every method except [get] { @record_bytes == old @record_bytes }
 
 // The list's records, in order. The claims on each call are written in terms of this plain list.
@@ -69,6 +72,8 @@ pub fn RingList.slices_in(self, start: Int, end: Int) -> Slices<T> {
 
 // Copies the records to a plain list.
 pub fn RingList.list(self) -> List<T> {
+  claim never panics
+  claim terminates
   claim identical(result, @items())
 
   var records = List<T>()
@@ -84,7 +89,9 @@ pub fn RingList.list(self) -> List<T> {
 
 // Inserts a record, so that its position is `at`.
 pub fn RingList.insert(edit self, at: Int, record: T) -> ignorable Moved {
-  require 0 <= at <= @size()
+  require 0 <= at <= @size(), @size() < max_size
+  claim never panics
+  claim terminates
   claim identical(@items(), (old self).items()[..at] + [record] + (old self).items()[at..])
   claim @size() == (old self).size() + 1
   claim @was_fitted(old self, result)
@@ -96,6 +103,9 @@ pub fn RingList.insert(edit self, at: Int, record: T) -> ignorable Moved {
 }
 
 pub inline fn RingList.push(edit self, record: T) -> ignorable Moved {
+  require @size() < max_size
+  claim never panics
+  claim terminates
   claim identical(@items(), (old self).items() + [record])
   claim @size() == (old self).size() + 1
   claim @was_fitted(old self, result)
@@ -108,7 +118,9 @@ pub inline fn RingList.push(edit self, record: T) -> ignorable Moved {
 
 // Inserts records in order, so that the first one's position is `at`.
 pub fn RingList.insert_all(edit self, at: Int, records: [T]) -> ignorable Moved {
-  require 0 <= at <= @size()
+  require 0 <= at <= @size(), @size() + records.size <= max_size
+  claim never panics
+  claim terminates
   claim identical(@items(), (old self).items()[..at] + records + (old self).items()[at..])
   claim @size() == (old self).size() + records.size
   claim @was_fitted(old self, result)
@@ -120,6 +132,9 @@ pub fn RingList.insert_all(edit self, at: Int, records: [T]) -> ignorable Moved 
 }
 
 pub fn RingList.extend(edit self, records: [T]) -> ignorable Moved {
+  require @size() + records.size <= max_size
+  claim never panics
+  claim terminates
   claim identical(@items(), (old self).items() + records)
   claim @was_fitted(old self, result)
   claim result.shifted == 0 and result.passed == 0
@@ -129,6 +144,8 @@ pub fn RingList.extend(edit self, records: [T]) -> ignorable Moved {
 
 pub fn RingList.remove(edit self, at: Int) -> ignorable Removed<T> {
   require 0 <= at < @size()
+  claim never panics
+  claim terminates
   claim identical(@items(), (old self).items()[..at] + (old self).items()[at + 1..])
   claim identical(result.record, (old self).items()[at])
   claim @size() == (old self).size() - 1
@@ -143,6 +160,8 @@ pub fn RingList.remove(edit self, at: Int) -> ignorable Removed<T> {
 // Removes the records from `start` up to but not including `end`.
 pub fn RingList.remove_range(edit self, start: Int, end: Int) -> ignorable Moved {
   require 0 <= start <= end <= @size()
+  claim never panics
+  claim terminates
   claim identical(@items(), (old self).items()[..start] + (old self).items()[end..])
   claim @size() == (old self).size() - (end - start)
   claim @was_fitted(old self, result)
