@@ -1,0 +1,52 @@
+// Makes range edits in a list that's long enough for them to use several cores, and prints all
+// that a caller can see of them. test/cores.sh compares what it prints on different numbers.
+import random
+import ringlist { Moved, RingList }
+
+type Record = [Int; 8]
+
+const record_bytes = 64
+const size = 600_000
+const rounds = 60
+
+// The README says that an edit may use several cores from these sizes on.
+const shared_row_bytes = 16 << 20
+const shared_pass_bytes = 512 << 10
+
+data TooFewShared { edits: Int }
+
+fn numbered(start: Int, count: Size) -> List<Record> { List.filled_by(count, i => [start + i; 8]) }
+
+fn mix(digest: Int, number: Int) -> Int { (digest *% 1_000_003) +% number }
+
+// The digest depends on every record, and on where each slice ends.
+fn print_edit(list: RingList<Record>, moved: Moved) {
+  var digest = 0
+  for slice in list.slices() {
+    digest = mix(digest, slice.size)
+    for record in slice {
+      for word in record { digest = mix(digest, word) }
+    }
+  }
+
+  Console.print("{moved}, {list.size()} records in rings of {list.ring_size()}, digest {digest}")
+}
+
+fn main() {
+  var list = RingList<Record>.new(record_bytes), rng = random.new(2027), shared_edits = 0
+  list.extend(numbered(0, size))
+  for round in 1..=rounds {
+    // Ranges of up to two rings are passed in both directions, with and without tiles.
+    count = 1 + rng.below(2 * list.ring_size())
+    last_start = size - shared_row_bytes / record_bytes - 4 * list.ring_size()
+    inserted = list.insert_all(rng.below(last_start), numbered(round * size, count))
+    print_edit(list, inserted)
+
+    start = rng.below(last_start)
+    removed = list.remove_range(start, start + count)
+    print_edit(list, removed)
+    shared_edits += [inserted, removed].count(moved => moved.passed >= shared_pass_bytes)
+  }
+
+  if shared_edits < rounds { fail TooFewShared { edits: shared_edits } }
+}
