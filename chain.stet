@@ -338,6 +338,7 @@ internal fn Chain.rebuild(edit self, bits: RingBits) {
 
     count = min(old_ring_size, size - @size)
     unwrapped = ring.run(0, count)
+    prove identical(ring.items()[..count], (old self).items()[@size..@size + count])
     _ = @insert_all(@size, unwrapped)
     _ = @insert_all(@size, ring.run(unwrapped.size, count - unwrapped.size))
   }

@@ -141,6 +141,8 @@ fn pass_in_parts<T: Plain>(edit rings: [Ring<T>], distance: Int, bytes: Size) {
     }
 
     prove every k in part * part_size..(part + 1) * part_size { k / part_size == part }
+    spec low = part * part_size
+    spec high = min(low + part_size, (old rings).size)
     edit row = rings.chunk_up_to(part, part_size)
     if part != leading_part {
       edit leader = row[behind_leader(0, row.size, distance)]
@@ -149,6 +151,18 @@ fn pass_in_parts<T: Plain>(edit rings: [Ring<T>], distance: Int, bytes: Size) {
     }
 
     pass_on_one_core(edit row, distance, bytes)
+    prove every k in low..high {
+      is_trailing = if distance > 0 { k == low } else { k == high - 1 }
+      is_turned = place_of(k, (old rings).size, distance) > 0
+      is_at_stage(
+        row[k - low],
+        old rings,
+        k,
+        distance,
+        is_turned,
+        if is_trailing { 0 } else { count },
+      )
+    }
   })
 
   for part, records in held {

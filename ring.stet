@@ -87,7 +87,7 @@ pub inline fn Ring.set(edit self, offset: Int, record: T) {
 // Returns up to `count` records from `offset` on, stopping where the ring wraps around in memory.
 pub fn Ring.run(self, offset: Int, count: Size) -> [T] {
   spec start = wrapped(offset, @size())
-  claim result.size <= count and (result.size > 0 or count == 0)
+  claim result.size == min(count, @size() - @slot_of(start))
   claim if start + count <= @size() { identical(result, @items()[start..start + result.size]) }
 
   @slots[@slot(offset)..].first_items(count)
