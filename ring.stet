@@ -51,9 +51,7 @@ pub proof fn wrapped_sum(offset: Int, more: Int, size: Int) {
 
 proof fn mask_wraps(head: Size, offset: Int, bits: Int) {
   require 0 <= bits <= 56, Int.min_value() <= offset <= Int.max_value()
-  claim (head +% offset) & ((1 << bits) - 1) == (head + offset).floor_mod(1 << bits) by {
-    cases bits
-  }
+  claim (head +% offset) & ((1 << bits) - 1) == (head + offset).floor_mod(1 << bits)
 }
 
 // Every slot needs a value, so a new ring starts out full of `filler`.
@@ -100,7 +98,6 @@ internal fn Ring.append_to(self, edit list: List<T>, offset: Int, count: Size) {
   claim if start + count <= @size() { identical(list, old list + @items()[start..start + count]) }
 
   unwrapped = @run(offset, count)
-  proof wrapped_sum(offset, unwrapped.size, @size())
   list.extend(unwrapped)
   list.extend(@run(offset + unwrapped.size, count - unwrapped.size))
 }
@@ -162,7 +159,6 @@ internal inline fn Ring.copy_from(
 
   var done = 0
   while done < count {
-    invariant @size() == before.size and 0 <= done <= count
     invariant if fits {
       identical(
         @items(),
@@ -175,7 +171,6 @@ internal inline fn Ring.copy_from(
     decreases count - done
 
     proof wrapped_sum(offset, done, @size())
-    proof wrapped_sum(source_offset, done, source.size())
     target = @slot(offset + done)
     piece = source.run(source_offset + done, min(count - done, @size() - target))
     @slots[target..target + piece.size].copy_from(piece)

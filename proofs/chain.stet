@@ -71,8 +71,6 @@ proof fn in_ring_order(a: Int, b: Int, bits: Int) {
   claim if ring_number(a, bits) < ring_number(b, bits) { a_start + size <= b_start }
   claim if ring_number(a, bits) == ring_number(b, bits) { a_start == b_start }
   claim if ring_number(a, bits) > ring_number(b, bits) { a_start >= b_start + size }
-
-  scaling_keeps_order(ring_number(a, bits), ring_number(b, bits), size)
 }
 
 // Going less than a ring's length leads to the same ring or its neighbor.
@@ -84,8 +82,6 @@ proof fn short_step(from: Int, distance: Int, bits: Int) {
   spec rings = if offset < 0 { -1 } else if offset >= size { 1 } else { 0 }
   claim ring_number(from + distance, bits) == ring_number(from, bits) + rings
   claim wrapped(from + distance, size) == wrapped(offset, size)
-
-  scaling_keeps_order(ring_number(from + distance, bits), ring_number(from, bits) + rings, size)
 }
 
 // Going by whole rings leads to the same offset.
@@ -95,8 +91,6 @@ proof fn long_step(from: Int, rings: Int, bits: Int) {
   spec to = from + (rings << bits)
   claim ring_number(to, bits) == ring_number(from, bits) + rings
   claim wrapped(to, 1 << bits) == wrapped(from, 1 << bits)
-
-  scaling_keeps_order(ring_number(to, bits), ring_number(from, bits) + rings, 1 << bits)
 }
 
 // Two chains differ by the record at `at` if their rings differ as a single edit leaves them. It
@@ -146,7 +140,6 @@ proof fn one_apart<T: Plain>(shorter: Chain<T>, longer: Chain<T>, at: Int) {
     short_step(position, 1, bits)
     in_ring_order(position, at, bits)
     in_ring_order(position + 1, shorter.size, bits)
-    cases wrapped(position, size) == size - 1, ring_number(position, bits) == first
   }
 
   claim moved_only_those(shorter, longer, at) by {
@@ -154,8 +147,6 @@ proof fn one_apart<T: Plain>(shorter: Chain<T>, longer: Chain<T>, at: Int) {
     prove every position in 0..at {
       (shorter.address(position) != longer.address(position))
         == (turn == 1 and position >= at - offset)
-    } by {
-      in_ring_order(position, at, bits)
     }
 
     prove every position in at..shorter.size {
@@ -164,8 +155,6 @@ proof fn one_apart<T: Plain>(shorter: Chain<T>, longer: Chain<T>, at: Int) {
     } by {
       short_step(position, 1, bits)
       in_ring_order(position, at, bits)
-      in_ring_order(position + 1, shorter.size, bits)
-      cases wrapped(position, size) == size - 1, ring_number(position, bits) == first
     }
   }
 }
@@ -181,5 +170,5 @@ proof fn most_passed_by_ring(distance: Int, start: Int, end: Int, bits: Int) {
   claim most_passed(distance, end - start, size)
     == between * distance + if is_more { 2 * distance } else { distance }
 
-  prove (end - start).ceil_div(size) == between + if is_more { 2 } else { 1 } by { cases bits }
+  prove (end - start).ceil_div(size) == between + if is_more { 2 } else { 1 }
 }
