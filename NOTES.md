@@ -22,6 +22,7 @@
 4. Alternating one insertion and one deletion never rebuilds the list again and again.
 5. An edit reports the bytes that it really moved.
 6. The slices of a range hold exactly that range's records, in order.
+7. An edit at a valid position doesn't panic, whatever `record_bytes` is.
 
 ## Other rules
 - An edit of an empty range changes nothing and moves nothing.
