@@ -229,15 +229,16 @@ pub spec fn is_range_edit<T: Plain>(
 ) -> Bool {
   count = longer.size() - shorter.size()
   ring_size = longer.ring_size()
-  any shifted in 0..ring_size / 2 + 1 {
+  shifted_shorter_side = any shifted in 0..ring_size / 2 + 1 {
     is_shorter_side(shifted, shorter.size(), at, count, ring_size)
       and moved.shifted == longer.in_bytes(shifted)
   }
-    and 0
-      <= moved.passed
-      <= longer.in_bytes(most_passed(count % ring_size, shorter.size() - at, ring_size))
+
+  limit = most_passed(count % ring_size, shorter.size() - at, ring_size)
+  shifted_shorter_side and 0 <= moved.passed <= longer.in_bytes(limit)
 }
 
+// What a report gives for this many records.
 pub spec fn RingList.in_bytes(self, records: Int) -> Int {
   min(records * @record_bytes, Int.max_value())
 }
