@@ -114,10 +114,12 @@ fn remainder(count: Int, back_size: Int) -> Int {
   if is_rounded_up { count % 8 - 8 } else { count % 8 }
 }
 
-// How many of the positions from `start` to `end` are in another ring after moving by `distance`.
-fn crossings(start: Int, end: Int, distance: Int) -> Int {
-  numbers(start, end).count(position => (position + distance).floor_div(8) != position / 8)
+// The positions from `start` to `end` that are in another ring after moving by `distance`.
+fn crossers(start: Int, end: Int, distance: Int) -> List<Int> {
+  numbers(start, end).filter(position => (position + distance).floor_div(8) != position / 8)
 }
+
+fn crossings(start: Int, end: Int, distance: Int) -> Int { crossers(start, end, distance).size }
 
 test "every range insertion gives what a plain list would" {
   size = each(0..=42)
@@ -177,6 +179,73 @@ test "every range removal gives what a plain list would" {
       if distance < 0 {
         expect copies.shifted + copies.passed <= crossings(end, size, -(count % 8))
       }
+    }
+  }
+}
+
+// Adding or dropping rings renumbers the later ones, so only a record's slot can show that it was
+// copied. A copy may land in the same slot of another ring, but not in both of these layouts.
+fn two_layouts(size: Size) -> List<Chain<Int>> { [numbered(3, size, 0), numbered(3, size, 3)] }
+
+// The records that an edit left in other slots, in any of the layouts.
+fn copied_by(layouts: [Chain<Int>], change: fn(edit Chain<Int>) -> Copies) -> (Set<Int>, Copies) {
+  var copied = Set<Int>(), reported = Copies {}
+  for before in layouts {
+    var chain = copy before
+    reported = change(edit chain)
+    old_addresses = addresses(before)
+    for record, (_, slot) in addresses(chain) {
+      if old_addresses.get(record) is some((_, old_slot)) and slot != old_slot {
+        copied.add(record)
+      }
+    }
+  }
+
+  (copied, reported)
+}
+
+// An edit cuts a ring at `at`, and slides the records from `back_start` on by `distance`. It may
+// copy one side of that ring and the records that change rings, and must report just those.
+fn expect_honest_report(
+  size: Size,
+  at: Int,
+  back_start: Int,
+  distance: Int,
+  copied: Set<Int>,
+  reported: Copies,
+) {
+  front = numbers(at - at % 8, at)
+  back = numbers(back_start, min(back_start + 8 - at % 8, size))
+  passed = crossers(back_start, size, distance)
+  expect reported == Copies { shifted: min(front.size, back.size), passed: passed.size }
+  expect [front, back].any(
+    side => side.size == reported.shifted and copied == Set.of(side + passed)
+  )
+}
+
+test "an insertion that adds whole rings copies only the records that it reports" {
+  size = each(0..=42)
+  layouts = two_layouts(size)
+  for at in 0..=size {
+    for count in 1..=18 {
+      distance = remainder(count, size - at)
+      if distance == count { continue }
+      records = numbers(100, 100 + count)
+      (copied, reported) = copied_by(layouts, (edit chain) => chain.insert_all(at, records))
+      expect_honest_report(size, at, back_start: at, distance, copied, reported)
+    }
+  }
+}
+
+test "a removal that drops whole rings copies only the records that it reports" {
+  size = each(0..=42)
+  layouts = two_layouts(size)
+  for start in 0..=size {
+    for end in start..=size {
+      distance = remainder(end - start, size - end)
+      if distance == end - start { continue }
+      (copied, reported) = copied_by(layouts, (edit chain) => chain.remove_range(start, end))
+      expect_honest_report(size, start, back_start: end, -distance, copied, reported)
     }
   }
 }
