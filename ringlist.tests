@@ -101,25 +101,35 @@ type Step =
   | remove_many(u16, u16)
   | read_range(u16, u16)
 
-// Takes the same step in both lists. Each new record is `next` or above, so no two are alike.
-fn take_step(edit list: RingList<Int>, edit plain: List<Int>, step: Step, next: Int) {
+// Takes the same step in both lists, and returns its report. Each new record is `next` or above, so
+// no two are alike.
+fn take_step(
+  edit list: RingList<Int>,
+  edit plain: List<Int>,
+  step: Step,
+  next: Int,
+) -> ignorable Moved {
   match step {
     :push => {
-      list.push(next)
       plain.push(next)
+      list.push(next)
     }
     :insert(pick) => {
       at = pick % (plain.size + 1)
-      list.insert(at, next)
       plain.insert(at, next)
+      list.insert(at, next)
     }
-    :remove(pick) => if not plain.is_empty() {
+    :remove(pick) => {
+      if plain.is_empty() { return Moved {} }
       at = pick % plain.size
-      expect list.remove(at).record == plain.remove(at)
+      removed = list.remove(at)
+      expect removed.record == plain.remove(at)
+      removed.moved
     }
     :overwrite(at) => {
       if edit list.get(at) is some(record) { record = next }
       if at < plain.size { plain[at] = next }
+      Moved {}
     }
     :insert_few(pick, count) =>
       insert_range(edit list, edit plain, pick, numbers(next, next + count))
@@ -131,21 +141,27 @@ fn take_step(edit list: RingList<Int>, edit plain: List<Int>, step: Step, next: 
       start = pick % (plain.size + 1)
       end = min(start + count, plain.size)
       expect list.slices_in(start, end).map(slice => slice.list()).flatten() == plain[start..end]
+      Moved {}
     }
   }
 }
 
-fn insert_range(edit list: RingList<Int>, edit plain: List<Int>, pick: Int, records: List<Int>) {
+fn insert_range(
+  edit list: RingList<Int>,
+  edit plain: List<Int>,
+  pick: Int,
+  records: List<Int>,
+) -> Moved {
   at = pick % (plain.size + 1)
-  list.insert_all(at, records)
   plain.replace_range(at, at, records)
+  list.insert_all(at, records)
 }
 
-fn remove_range(edit list: RingList<Int>, edit plain: List<Int>, pick: Int, count: Int) {
+fn remove_range(edit list: RingList<Int>, edit plain: List<Int>, pick: Int, count: Int) -> Moved {
   start = pick % (plain.size + 1)
   end = min(start + count, plain.size)
-  list.remove_range(start, end)
   plain.remove_range(start, end)
+  list.remove_range(start, end)
 }
 
 test "after any edits, it holds what a plain list does" (steps: List<Step>) {
@@ -156,6 +172,39 @@ test "after any edits, it holds what a plain list does" (steps: List<Step>) {
   }
 
   for position, record in plain { expect list.get(position) == record }
+}
+
+// Finds which slot of its ring each record is in. A full ring's first slice ends at its last slot,
+// so the last ring is filled up first, which moves nothing.
+fn slots(list: RingList<Int>) -> Map<Int, Int> {
+  ring_size = list.ring_size()
+  var filled = copy list, found = Map<Int, Int>()
+  while filled.size() % ring_size != 0 { expect filled.push(-1) == Moved {} }
+  for position, record in list.list() {
+    offset = position % ring_size
+    start = position - offset
+    slice = filled.slices_in(start, start + ring_size).first() else panic("the ring is full")
+    found[record] = (offset - slice.size).floor_mod(ring_size)
+  }
+
+  found
+}
+
+type FewSteps = List<Step> where it.size <= 24
+
+test "no edit moves more records than it reports" (steps: FewSteps) {
+  // Inserting at the front turns the rings, so that copying one afresh would change its slots.
+  var list = RingList<Int>.new(record_bytes: 8)
+  for n in 1..=500 { list.insert(0, -n) }
+
+  var plain = list.list(), before = slots(list)
+  for index, step in steps {
+    moved = take_step(edit list, edit plain, step, index * 2000)
+    after = slots(list)
+    relocated = after.count((record, slot) => before.get(record) is some(was) and was != slot)
+    expect relocated * 8 <= moved.bytes()
+    before = after
+  }
 }
 
 // The size steers how records are passed on, so a wrong one takes the paths of a far longer list.
