@@ -105,6 +105,28 @@ pub spec fn is_shorter_side(
     or (2 * count > ring_size and shifted == min(front, back))
 }
 
+// Whether an edit of `count` records at `at` passed on just those of the `others` that it left in a
+// neighboring ring. They slide by what's left over from whole rings, or if that's over half a ring,
+// they may slide the other way.
+pub spec fn is_passed_on(passed: Int, others: Int, at: Int, count: Int, ring_size: Int) -> Bool {
+  require ring_size > 0
+
+  rest = wrapped(count, ring_size)
+  passed == leaving(at, others, rest, ring_size)
+    or (2 * rest > ring_size and passed == leaving(at, others, rest - ring_size, ring_size))
+}
+
+// How many of the positions from `start` up to `end` leave their rings if they move by `distance`.
+pub spec fn leaving(start: Int, end: Int, distance: Int, ring_size: Int) -> Int {
+  opaque
+
+  require ring_size > 0
+  claim if distance == 0 { result == 0 }
+
+  range_list(start, end)
+    .count(position => not (0 <= wrapped(position, ring_size) + distance < ring_size))
+}
+
 // The most records that moving `back_size` of them by `distance` can pass from ring to ring.
 pub spec fn most_passed(distance: Int, back_size: Int, ring_size: Int) -> Int {
   opaque
@@ -265,6 +287,7 @@ internal fn Chain.insert_all(edit self, at: Size, records: [T]) -> Copies {
   claim @size == old @size + records.size and @bits == old @bits
   claim identical(@items(), (old self).items()[..at] + records + (old self).items()[at..])
   claim is_shorter_side(result.shifted, old @size, at, records.size, @ring_size())
+  claim is_passed_on(result.passed, old @size, at, records.size, @ring_size())
   claim 0
     <= result.passed
     <= most_passed(wrapped(records.size, @ring_size()), old @size - at, @ring_size())
@@ -273,6 +296,7 @@ internal fn Chain.insert_all(edit self, at: Size, records: [T]) -> Copies {
   whole_rings = @whole_rings_for(records.size, back_size: @size - at)
   in_whole_rings = whole_rings << @bits
   distance = records.size - in_whole_rings
+  proof leaving_further_on(at, @size, distance, whole_rings, @bits)
 
   var copies = Copies { shifted: @open_rings(at, whole_rings, filler) }
   @reserve(@size + distance, filler)
@@ -291,6 +315,7 @@ internal fn Chain.remove_range(edit self, start: Size, end: Size) -> Copies {
   claim @size == old @size - (end - start) and @bits == old @bits
   claim identical(@items(), (old self).items()[..start] + (old self).items()[end..])
   claim is_shorter_side(result.shifted, @size, start, end - start, @ring_size())
+  claim is_passed_on(result.passed, @size, start, end - start, @ring_size())
   claim 0
     <= result.passed
     <= most_passed(wrapped(end - start, @ring_size()), @size - start, @ring_size())
@@ -298,10 +323,17 @@ internal fn Chain.remove_range(edit self, start: Size, end: Size) -> Copies {
   if start == end { return Copies {} }
   whole_rings = @whole_rings_for(end - start, back_size: @size - end)
   distance = (whole_rings << @bits) - (end - start)
+  proof leaving_in_reverse(end, @size, distance, @bits)
+  proof leaving_further_on(start, @size - (end - start), -distance, whole_rings, @bits)
 
   filler = @rings[0].at(0)
   @reserve(@size + distance, filler)
   var copies = @slide(front_end: start, back_start: end, distance)
+  spec rest = wrapped(end - start, 1 << @bits)
+  prove 0 <= copies.passed <= most_passed(rest, old @size - end, 1 << @bits) by {
+    most_passed_grows(distance.abs(), rest, old @size - end, 1 << @bits)
+  }
+
   copies.shifted += @close_rings(start, whole_rings)
   @free_unused_rings()
   copies
@@ -432,8 +464,10 @@ fn Chain.slide(edit self, front_end: Size, back_start: Size, distance: Int) -> C
       )
     }
 
+  claim result.passed == leaving(back_start, old @size, distance, 1 << @bits)
   claim 0 <= result.passed <= most_passed(distance.abs(), old @size - back_start, 1 << @bits)
 
+  proof leaving_by_ring(back_start, @size, distance, @bits)
   var copies = Copies {}
   if distance != 0 and back_start < @size {
     first = @ring_of(back_start)

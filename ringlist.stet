@@ -8,7 +8,8 @@
 pub module
 
 import ./chain {
-  Chain, Copies, is_shorter_side, max_size, most_passed, moved_only_those, single_copies,
+  Chain, Copies, is_passed_on, is_shorter_side, max_size, most_passed, moved_only_those,
+  single_copies,
 }
 import ./sizing
 
@@ -219,8 +220,9 @@ pub spec fn is_single_edit<T: Plain>(
       or moved_only_those(shorter.chain, longer.chain, at))
 }
 
-// Whether inserting or removing a range at `at` shifted the shorter side of its ring, and passed on
-// no more than what's left over from whole rings, for each ring's worth of later records.
+// Whether inserting or removing a range at `at` reported the shorter side of its ring as shifted,
+// and the records that went to a neighboring ring as passed. Those are no more than what's left
+// over from whole rings, for each ring's worth of later records.
 pub spec fn is_range_edit<T: Plain>(
   shorter: RingList<T>,
   longer: RingList<T>,
@@ -235,7 +237,12 @@ pub spec fn is_range_edit<T: Plain>(
   }
 
   limit = most_passed(count % ring_size, shorter.size() - at, ring_size)
-  shifted_shorter_side and 0 <= moved.passed <= longer.in_bytes(limit)
+  passed_leavers = any passed in 0..limit + 1 {
+    is_passed_on(passed, shorter.size(), at, count, ring_size)
+      and moved.passed == longer.in_bytes(passed)
+  }
+
+  shifted_shorter_side and passed_leavers
 }
 
 // What a report gives for this many records.

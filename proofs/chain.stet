@@ -172,3 +172,76 @@ proof fn most_passed_by_ring(distance: Int, start: Int, end: Int, bits: Int) {
 
   prove (end - start).ceil_div(size) == between + if is_more { 2 } else { 1 }
 }
+
+proof fn most_passed_grows(distance: Int, further: Int, back_size: Int, ring_size: Int) {
+  require distance <= further, back_size >= 0, ring_size > 0
+  claim most_passed(distance, back_size, ring_size) <= most_passed(further, back_size, ring_size)
+}
+
+// How many of a ring's first `count` records leave it if they move by `distance`.
+spec fn leaving_ring(count: Int, distance: Int, ring_size: Int) -> Int {
+  if distance > 0 { max(count + distance - ring_size, 0) } else { min(count, -distance) }
+}
+
+// The same for all the positions before `end`.
+spec fn leaving_before(end: Int, distance: Int, bits: Int) -> Int {
+  require end >= 0, 1 <= bits <= 30
+
+  ring_number(end, bits) * distance.abs()
+    + leaving_ring(wrapped(end, 1 << bits), distance, 1 << bits)
+}
+
+proof fn leaving_in_closed_form(start: Int, end: Int, distance: Int, bits: Int) {
+  require 0 <= start <= end, 1 <= bits <= 30, distance.abs() < 1 << bits
+  claim leaving(start, end, distance, 1 << bits)
+    == leaving_before(end, distance, bits) - leaving_before(start, distance, bits)
+  decreases end - start
+
+  if start < end {
+    leaving_in_closed_form(start, end - 1, distance, bits)
+    short_step(end - 1, 1, bits)
+    prove range_list(start, end) == range_list(start, end - 1) + [end - 1]
+  }
+}
+
+// Each ring between a range's first and last loses `distance` records.
+proof fn leaving_by_ring(start: Int, end: Int, distance: Int, bits: Int) {
+  require 0 <= start <= end, 1 <= bits <= 30, distance.abs() < 1 << bits
+
+  spec size = 1 << bits
+  claim leaving(start, end, distance, size)
+    == if start == end {
+      0
+    } else {
+      (ring_number(end - 1, bits) - ring_number(start, bits)) * distance.abs()
+        + leaving_ring(wrapped(end - 1, size) + 1, distance, size)
+        - leaving_ring(wrapped(start, size), distance, size)
+    }
+
+  leaving_in_closed_form(start, end, distance, bits)
+  if start < end { short_step(end - 1, 1, bits) }
+}
+
+// Adding whole rings in front of a range doesn't change how many of its records leave theirs.
+proof fn leaving_further_on(start: Int, end: Int, distance: Int, rings: Int, bits: Int) {
+  require 0 <= start <= end, rings >= 0, 1 <= bits <= 30, distance.abs() < 1 << bits
+  claim leaving(start + (rings << bits), end + (rings << bits), distance, 1 << bits)
+    == leaving(start, end, distance, 1 << bits)
+
+  leaving_in_closed_form(start, end, distance, bits)
+  leaving_in_closed_form(start + (rings << bits), end + (rings << bits), distance, bits)
+  long_step(start, rings, bits)
+  long_step(end, rings, bits)
+}
+
+// The records that a slide takes to other rings are those that sliding back would return.
+proof fn leaving_in_reverse(start: Int, end: Int, distance: Int, bits: Int) {
+  require 0 <= start <= end, start + distance >= 0, 1 <= bits <= 30, distance.abs() < 1 << bits
+  claim leaving(start + distance, end + distance, -distance, 1 << bits)
+    == leaving(start, end, distance, 1 << bits)
+
+  leaving_in_closed_form(start, end, distance, bits)
+  leaving_in_closed_form(start + distance, end + distance, -distance, bits)
+  short_step(start, distance, bits)
+  short_step(end, distance, bits)
+}
