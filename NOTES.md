@@ -1,6 +1,13 @@
 # Notes
 
 ## Open questions
+- **Does "one insertion and one deletion" cover ranges of any length?** We take it to mean single
+  records, and keep it for any range that's no longer than the rest of the list. A longer one can
+  rebuild on every edit: pasting 3,100 records into 1,000 and cutting them out again copies those
+  1,000 each time. Such a rebuild always copies fewer records than the range has. The alternative
+  is to fit the rings to the list's size before a removal, and not after it. No range would then
+  rebuild repeatedly, but a list that's just been cut down would keep its large rings until a later
+  edit, which would also get the report of that rebuild.
 - **May tuning change how many bytes an edit moves?** We took the reports and `ring_size()` to be
   answers that tuning has to keep, so each edit still moves the same records. That limits the speed:
   in a session on ten million records, 86% of the bytes moved are passed from ring to ring, nearly
@@ -11,15 +18,14 @@
   rings aren't counted, and a record that's held aside on its way to the next ring counts once.
 - **Who says how large a record is?** A package can't measure its user's type, so the user gives
   the size when making a list. It's used in the reports, and to plan long copies.
-- **Does "one insertion and one deletion" cover ranges?** We take it to mean single records. Ranges
-  can rebuild each time, but only if each of them at least doubles or halves the list.
 
 ## What must always hold
 1. After any edits, the list holds what a plain list would, given the same edits.
 2. Reading by position takes the same few steps, however long the list is.
 3. Inserting or removing a record shifts part of one ring, and passes one record through each later
    ring. The part that's shifted is the shorter side.
-4. Alternating one insertion and one deletion never rebuilds the list again and again.
+4. Alternating one insertion and one deletion never rebuilds the list again and again. That includes
+   a range that's no longer than the rest of the list.
 5. An edit reports the bytes that it really moved.
 6. The slices of a range hold exactly that range's records, in order.
 7. An edit at a valid position doesn't panic, whatever `record_bytes` is.

@@ -24,6 +24,39 @@ pub fn alternate(edit list: RingList<Int>, positions: [Int], inserts_first: Bool
   rebuilds
 }
 
+// The same for a range, as long as it's no longer than the rest of the list.
+pub fn alternate_range(
+  edit list: RingList<Int>,
+  records: [Int],
+  positions: [Int],
+  inserts_first: Bool,
+) -> Int {
+  spec smaller = (old list).size() - if inserts_first { 0 } else { records.size }
+  claim if records.size <= max(smaller, 1) { result <= 1 }
+
+  var inserts = inserts_first, rebuilds = 0
+  for at in positions {
+    invariant list.size() == if inserts { smaller } else { smaller + records.size }
+    invariant if records.size <= max(smaller, 1) and rebuilds > 0 {
+      rebuilds == 1
+        and sizing.suits(list.ring_size(), smaller)
+        and sizing.suits(list.ring_size(), smaller + records.size)
+    }
+
+    ring_size = list.ring_size()
+    moved = if inserts {
+      list.insert_all(at, records)
+    } else {
+      list.remove_range(at, at + records.size)
+    }
+
+    if moved.rebuilt != 0 or list.ring_size() != ring_size { rebuilds += 1 }
+    inserts = not inserts
+  }
+
+  rebuilds
+}
+
 // Any position is safe to read, and gives what a plain list has there.
 pub fn read_at(list: RingList<Int>, position: Int) -> Int? {
   claim (result is not none) == (0 <= position < list.size())

@@ -89,6 +89,20 @@ test "alternating an insertion and a removal rebuilds at most once, at any size"
   expect total == 3
 }
 
+test "alternating a range only rebuilds again if that copies fewer records than the range has" {
+  size = each(1, 15, 16, 63, 64, 65, 256, 1000)
+  count = each(1, size, size + 1, 4 * size)
+  var list = numbered(size), has_rebuilt = false
+  for _ in 0..3 {
+    inserted = list.insert_all(size / 2, numbers(0, count))
+    removed = list.remove_range(size / 2, size / 2 + count)
+    for moved in [inserted, removed] {
+      if has_rebuilt { expect moved.rebuilt < count * 8 }
+      has_rebuilt = has_rebuilt or moved.rebuilt > 0
+    }
+  }
+}
+
 // A u16 picks a position or a length, and is cut down to fit the list.
 type Step =
   | push
