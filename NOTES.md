@@ -36,6 +36,6 @@
   reported as the largest Int.
 - A rebuild comes before an insertion and after a removal, when there's less to copy.
 - The list keeps at most one empty ring, and frees the rest as it shrinks. A rebuild frees each old
-  ring as it goes, so it doesn't need the list's memory twice.
+  ring as it goes, so a long list doesn't need its memory twice.
 - A list's contents, slices and reports don't depend on how many cores there are.
 - A removed record isn't wiped from memory, though no call can read it.
