@@ -153,6 +153,7 @@ proof fn one_apart<T: Plain>(shorter: Chain<T>, longer: Chain<T>, at: Int) {
       (shorter.address(position) != longer.address(position + 1))
         == (turn == 0 and position < at + end - offset or wrapped(position, size) == size - 1)
     } by {
+      // Only a ring's last record goes to the next ring.
       short_step(position, 1, bits)
       in_ring_order(position, at, bits)
     }
@@ -200,7 +201,6 @@ proof fn leaving_in_closed_form(start: Int, end: Int, distance: Int, bits: Int) 
   if start < end {
     leaving_in_closed_form(start, end - 1, distance, bits)
     short_step(end - 1, 1, bits)
-    prove range_list(start, end) == range_list(start, end - 1) + [end - 1]
   }
 }
 
