@@ -1,8 +1,9 @@
 // A list that's stored in rings of one size. Every ring before the last record's is full, so a
-// position's high bits pick the ring and its low bits are the offset. Only `rebuild` changes
+// position's high bits pick the ring and its low bits are the offset. Only a rebuild changes
 // the ring size.
-part proofs/chain
+part applying, proofs/chain
 
+import ./batch { Change }
 import ./passing
 import ./ring { Ring, wrapped }
 

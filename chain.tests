@@ -258,3 +258,62 @@ test "a rebuild keeps the records, whether the rings grow or shrink" {
   expect contents(chain) == numbers(0, size)
   expect chain.ring_size() == 1 << bits and chain.rings.size == size.ceil_div(1 << bits)
 }
+
+// Every batch of two changes, where each has one of these numbers of new records.
+fn pairs_of_changes(size: Size, counts: [Int]) -> List<List<Change<Int>>> {
+  var batches = List<List<Change<Int>>>()
+  for first in changes_from(0, size, counts, first_record: 100) {
+    for second in changes_from(first.end, size, counts, first_record: 200) {
+      batches.push([first, second])
+    }
+  }
+
+  batches
+}
+
+fn changes_from(from: Int, size: Size, counts: [Int], first_record: Int) -> List<Change<Int>> {
+  var changes = List<Change<Int>>()
+  for start in from..=size {
+    for end in start..=size {
+      for count in counts {
+        changes.push(Change { start, end, records: numbers(first_record, first_record + count) })
+      }
+    }
+  }
+
+  changes
+}
+
+// What a plain list of `size` numbers holds after a batch.
+fn plain_result(size: Size, changes: [Change<Int>]) -> List<Int> {
+  var plain = numbers(0, size)
+  for change in reverse changes {
+    plain.replace_range(change.start, change.end, change.records)
+  }
+
+  plain
+}
+
+test "changes that are made in turn give what a plain list would" {
+  size = each(0, 1, 4, 11)
+  before = numbered(2, size, 1)
+  for changes in pairs_of_changes(size, [0, 1, 6]) {
+    var chain = copy before
+    _ = chain.apply_in_turn(changes)
+    expect contents(chain) == plain_result(size, changes)
+    expect chain.rings.size <= chain.size.ceil_div(4) + 1
+  }
+}
+
+test "changes that are made in a rebuild give what a plain list would, and copy the kept records" {
+  size = each(0, 1, 4, 11)
+  bits = each(1, 3)
+  before = numbered(2, size, 1)
+  for changes in pairs_of_changes(size, [0, 3]) {
+    var chain = copy before
+    copied = chain.apply_in_rebuild(changes, bits)
+    expect contents(chain) == plain_result(size, changes)
+    expect copied == contents(chain).count(record => record < size)
+    expect chain.ring_size() == 1 << bits and chain.rings.size == chain.size.ceil_div(1 << bits)
+  }
+}

@@ -7,6 +7,7 @@
 
 pub module
 
+import ./batch
 import ./chain {
   Chain, Copies, is_passed_on, is_shorter_side, max_size, most_passed, moved_only_those,
   single_copies,
@@ -34,6 +35,12 @@ pub data Moved {
 pub fn Moved.bytes(self) -> Int { @shifted.saturating_add(@passed).saturating_add(@rebuilt) }
 
 pub data Removed<T: Plain> { record: T, moved: Moved }
+
+// One part of a batch. Its `records` replace those from `start` up to but not including `end`.
+pub type Change<T: Plain> = batch.Change<T>
+
+// The failure of a batch that's refused. Its `index` is the first wrong change, counting from 0.
+pub type WrongChange = batch.WrongChange
 
 // An iterator whose items are slices of a list's own memory.
 pub type Slices<T: Plain> = chain.Slices<T>
@@ -171,6 +178,17 @@ pub fn RingList.remove_range(edit self, start: Int, end: Int) -> ignorable Moved
   copies = @chain.remove_range(start, end)
   rebuilt = @fit_rings(@size())
   @report(copies, rebuilt)
+}
+
+// Makes a batch of changes, whose positions all refer to the list as it is now. A change is wrong
+// if its range is outside the list, ends before it starts, or starts before the previous one ends.
+// The call then fails, and changes nothing.
+pub fn RingList.apply(edit self, changes: [Change<T>]) -> ignorable Moved fails WrongChange {
+  batch.check(changes, @size())
+  size = batch.size_after(changes, @size())
+  if sizing.can_keep(@chain.bits, size) { return @report(@chain.apply_in_turn(changes), 0) }
+  rebuilt = @chain.apply_in_rebuild(changes, sizing.ring_bits(@chain.bits, size))
+  @report(Copies {}, rebuilt)
 }
 
 // Rebuilds the list if its rings don't suit `size` records, and returns how many records that

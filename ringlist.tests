@@ -244,3 +244,94 @@ test "a record size that's far too large stops the reports at the largest Int" {
   expect moved.bytes() == Int.max_value()
   expect list.list() == numbers(0, 5) + numbers(-40, 0) + numbers(5, 1000)
 }
+
+fn change(start: Int, end: Int, records: List<Int>) -> Change<Int> {
+  Change { start, end, records }
+}
+
+// A fresh list that's given its records in one call.
+fn extended(size: Size) -> RingList<Int> {
+  var list = RingList<Int>.new(record_bytes: 8)
+  list.extend(numbers(0, size))
+  list
+}
+
+const patch: List<Change<Int>> = [
+  change(1, 3, [100]),
+  change(3, 3, [101, 102]),
+  change(3, 3, [103]),
+  change(8, 10, []),
+]
+
+test "a batch's positions refer to the list before it, and its insertions keep their order" {
+  var list = extended(10)
+  list.apply(patch)
+  expect list.list() == [0, 100, 101, 102, 103, 3, 4, 5, 6, 7]
+}
+
+test "a wrong batch is refused at its first wrong change, and changes nothing" {
+  (ranges, index) = each<(List<(Int, Int)>, Int)>(
+    ([(0, 1), (4, 6), (5, 7)], 2),
+    ([(5, 6), (2, 3)], 1),
+    ([(0, 1), (9, 11)], 1),
+    ([(-1, 0)], 0),
+    ([(4, 3)], 0),
+  )
+
+  changes = ranges.map(((start, end)) => change(start, end, []))
+  var list = extended(10)
+  expect list.apply(changes) fails WrongChange { index }
+  expect list.list() == numbers(0, 10)
+}
+
+test "a refused batch doesn't rebuild the list" {
+  var list = extended(10)
+  expect list.apply([change(0, 0, numbers(0, 1000)), change(11, 11, [])]) fails WrongChange {
+    index: 1,
+  }
+
+  expect list.ring_size() == 16 and list.slices().list() == extended(10).slices().list()
+}
+
+test "a batch, a change and the list may all be empty" {
+  var list = extended(0)
+  expect list.apply([]) == Moved {}
+  expect list.apply([change(0, 0, [7]), change(0, 0, []), change(0, 0, [8, 9])]).rebuilt == 0
+  expect list.list() == [7, 8, 9]
+}
+
+test "a few changes to a long list move no more than separate calls" {
+  var list = extended(1_000_000)
+  expect list.ring_size() == 4096
+  moved = list.apply([
+    change(1000, 1000, [1]),
+    change(500_000, 500_000, [2]),
+    change(900_000, 900_001, []),
+  ])
+  expect list.size() == 1_000_001 and list.get(1000) == 1 and list.get(500_001) == 2
+  expect moved.bytes() <= 22_384
+}
+
+test "a change overwrites as many records as it can" {
+  var list = extended(1_000_000)
+  expect list.apply([change(1000, 2000, numbers(-1001, 0))]).bytes() <= 17_952
+  expect list.list() == numbers(0, 1000) + numbers(-1001, 0) + numbers(2000, 1_000_000)
+
+  list = extended(1_000_000)
+  expect list.apply([change(500, 999_500, numbers(-999_000, 0))]) == Moved {}
+  expect list.list() == numbers(0, 500) + numbers(-999_000, 0) + numbers(999_500, 1_000_000)
+  expect list.ring_size() == 4096
+}
+
+test "a batch only rebuilds for its final size, and then copies just the kept records" {
+  var list = extended(1000)
+  expect list.ring_size() == 128
+
+  // Last change first, these two take the list down to 10 records, and then up to 5,000.
+  expect list.apply([change(0, 0, numbers(0, 3990)), change(10, 1000, [])]).rebuilt == 0
+  expect list.apply([change(0, 4000, []), change(4000, 4000, numbers(0, 1000))]).rebuilt == 0
+  expect list.ring_size() == 128 and list.list() == numbers(0, 1000)
+
+  expect list.apply([change(3, 995, [-1]), change(1000, 1000, [-2])]) == Moved { rebuilt: 8 * 8 }
+  expect list.ring_size() == 16 and list.list() == [0, 1, 2, -1, 995, 996, 997, 998, 999, -2]
+}
