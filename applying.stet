@@ -1,8 +1,55 @@
 // Applies a batch of changes to a chain. The batch must have been checked against its size.
 part of chain
 
+// Makes the changes in whichever way copies fewer records. `size` is the size after the batch.
+internal fn Chain.apply(edit self, changes: [Change<T>], size: Size) -> Copies {
+  if @copies_fewer_in_turn(changes, than: batch.displaced(changes, @size)) {
+    @apply_in_turn(changes)
+  } else {
+    @apply_in_one_pass(changes, size)
+  }
+}
+
+// Works out what `apply_in_turn` would copy, and stops as soon as that's too many.
+fn Chain.copies_fewer_in_turn(self, changes: [Change<T>], than: Size) -> Bool {
+  var size = Int(@size), copies = 0
+  for change in reverse changes {
+    if copies >= than { return false }
+    growth = change.growth()
+    at = min(change.end, change.end + growth)
+    copies += @foresee_copies(others: min(size, size + growth), at, count: growth.abs())
+    size += growth
+  }
+
+  copies < than
+}
+
+// How many records an insertion or a removal of `count` at `at` would copy, if there were `others`
+// besides them. It has to follow `insert_all` and `remove_range` exactly.
+fn Chain.foresee_copies(self, others: Size, at: Size, count: Size) -> Int {
+  if count == 0 { return 0 }
+  whole_rings = @whole_rings_for(count, back_size: others - at)
+  distance = count - (whole_rings << @bits)
+  front = @offset_of(at)
+  room = if whole_rings > 0 { @ring_size() - front } else { max(@ring_size() - front - count, 0) }
+  shifted = min(front, min(others - at, room))
+  shifted + @count_leaving(others, distance) - @count_leaving(at, distance)
+}
+
+// How many of the positions before `end` leave their rings if they move by less than a ring.
+fn Chain.count_leaving(self, end: Size, distance: Int) -> Int {
+  rest = @offset_of(end)
+  in_last_ring = if distance > 0 {
+    max(rest + distance - @ring_size(), 0)
+  } else {
+    min(rest, -distance)
+  }
+
+  @ring_of(end) * distance.abs() + in_last_ring
+}
+
 // Makes the changes one at a time. The last goes first, so that the others' positions stay right.
-internal fn Chain.apply_in_turn(edit self, changes: [Change<T>]) -> Copies {
+fn Chain.apply_in_turn(edit self, changes: [Change<T>]) -> Copies {
   var copies = Copies {}
   for change in reverse changes {
     copies.add(@replace(change.start, change.end, change.records))
@@ -26,6 +73,65 @@ fn Chain.replace(edit self, start: Size, end: Size, records: [T]) -> Copies {
   }
 }
 
+// Copies each kept record straight to its new position, if that's not where it is. The runs that go
+// toward the front go first, from the front, and then the others from the back, so that no record
+// is overwritten before it's been read. `size` is the size after the batch.
+fn Chain.apply_in_one_pass(edit self, changes: [Change<T>], size: Size) -> Copies {
+  old_size = @size
+  if size > old_size {
+    @reserve(size, batch.first_record(changes) else panic("only new records make a list longer"))
+    @size = size
+  }
+
+  // `distance` is how far the run of kept records after a change has to go.
+  var copies = Copies {}, distance = 0
+  for index, change in changes {
+    distance += change.growth()
+    if distance < 0 {
+      copies.add(@move(change.end, batch.kept_end(changes, index + 1, old_size), distance))
+    }
+  }
+
+  for index, change in reverse changes {
+    if distance > 0 {
+      copies.add(@move(change.end, batch.kept_end(changes, index + 1, old_size), distance))
+    }
+
+    distance -= change.growth()
+    @write(change.start + distance, change.records)
+  }
+
+  @size = size
+  @free_unused_rings()
+  copies
+}
+
+// Copies the records from `start` up to `end` by any distance but 0, beginning at the leading end.
+// Each piece is in one ring, and goes to one ring.
+fn Chain.move(edit self, start: Size, end: Size, distance: Int) -> Copies {
+  var copies = Copies {}, left = end - start
+  while left > 0 {
+    (from, count) = if distance > 0 {
+      last = start + left - 1
+      piece = min(left, min(@offset_of(last), @offset_of(last + distance)) + 1)
+      (last + 1 - piece, piece)
+    } else {
+      first = end - left
+      (first, min(left, @ring_size() - max(@offset_of(first), @offset_of(first + distance))))
+    }
+
+    if @ring_of(from) == @ring_of(from + distance) {
+      copies.shifted += @rings[@ring_of(from)].shift(@offset_of(from), count, distance)
+    } else {
+      copies.passed += @transfer(from, count, distance)
+    }
+
+    left -= count
+  }
+
+  copies
+}
+
 // Makes the changes on the way to rings of another size, so that each kept record is copied once
 // and no removed one is. Returns how many were copied. Like `rebuild`, it frees each old ring as
 // soon as it's done with it.
@@ -36,7 +142,7 @@ internal fn Chain.apply_in_rebuild(edit self, changes: [Change<T>], bits: RingBi
   for index, ring in take rings {
     ring_end = min((index + 1) * old_ring_size, size)
     while position < ring_end {
-      kept_end = if next < changes.size { changes[next].start } else { size }
+      kept_end = batch.kept_end(changes, next, size)
       if position < kept_end {
         run = ring.run(position, min(kept_end, ring_end) - position)
         @append(run)

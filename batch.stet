@@ -35,3 +35,27 @@ internal fn size_after<T: Plain>(changes: [Change<T>], size: Size) -> Size {
 }
 
 pub fn list_is_too_long() -> never { panic("a list can't hold more than 2^48 records") }
+
+// Where the run of kept records before a change ends. The last run has no change after it.
+pub fn kept_end<T: Plain>(changes: [Change<T>], index: Size, size: Size) -> Int {
+  if index < changes.size { changes[index].start } else { size }
+}
+
+// How many kept records change their positions, which is what one pass over a plain list moves.
+internal fn displaced<T: Plain>(changes: [Change<T>], size: Size) -> Size {
+  var count = 0, distance = 0
+  for index, change in changes {
+    distance += change.growth()
+    if distance != 0 { count += kept_end(changes, index + 1, size) - change.end }
+  }
+
+  count
+}
+
+pub fn first_record<T: Plain>(changes: [Change<T>]) -> T? {
+  for change in changes {
+    if change.records.first() is some(record) { return record }
+  }
+
+  none
+}

@@ -237,7 +237,7 @@ internal fn Ring.slide(edit self, front: Size, start: Size, count: Size, distanc
 
 // Copies `count` records by `distance`, a contiguous piece at a time, and returns `count`. It
 // begins at the leading end, so that no record is overwritten before it's been read.
-fn Ring.shift(edit self, start: Size, count: Size, distance: Int) -> Size {
+internal fn Ring.shift(edit self, start: Size, count: Size, distance: Int) -> Size {
   spec before = (old self).items()
   spec size = before.size
   proved require start + count <= size

@@ -25,10 +25,11 @@ pub spec fn RingList.items(self) -> [T] {
   @chain.items()
 }
 
-// The bytes that one edit moved. Only copies of records that were already in the list count.
+// The bytes that one edit or batch moved. Only copies of records that were already in the list
+// count.
 pub data Moved {
-  shifted: Int = 0,  // Within the ring where the edit happened.
-  passed: Int = 0,   // From one ring to its neighbor.
+  shifted: Int = 0,  // Within a ring.
+  passed: Int = 0,   // From one ring to another.
   rebuilt: Int = 0,  // To rings of a new size.
 }
 
@@ -186,7 +187,7 @@ pub fn RingList.remove_range(edit self, start: Int, end: Int) -> ignorable Moved
 pub fn RingList.apply(edit self, changes: [Change<T>]) -> ignorable Moved fails WrongChange {
   batch.check(changes, @size())
   size = batch.size_after(changes, @size())
-  if sizing.can_keep(@chain.bits, size) { return @report(@chain.apply_in_turn(changes), 0) }
+  if sizing.can_keep(@chain.bits, size) { return @report(@chain.apply(changes, size), 0) }
   rebuilt = @chain.apply_in_rebuild(changes, sizing.ring_bits(@chain.bits, size))
   @report(Copies {}, rebuilt)
 }

@@ -296,7 +296,7 @@ test "a refused batch doesn't rebuild the list" {
 test "a batch, a change and the list may all be empty" {
   var list = extended(0)
   expect list.apply([]) == Moved {}
-  expect list.apply([change(0, 0, [7]), change(0, 0, []), change(0, 0, [8, 9])]).rebuilt == 0
+  expect list.apply([change(0, 0, [7]), change(0, 0, []), change(0, 0, [8, 9])]) == Moved {}
   expect list.list() == [7, 8, 9]
 }
 
@@ -334,4 +334,104 @@ test "a batch only rebuilds for its final size, and then copies just the kept re
 
   expect list.apply([change(3, 995, [-1]), change(1000, 1000, [-2])]) == Moved { rebuilt: 8 * 8 }
   expect list.ring_size() == 16 and list.list() == [0, 1, 2, -1, 995, 996, 997, 998, 999, -2]
+}
+
+test "removing every tenth record moves no more than one pass" {
+  var list = extended(1_000_000)
+  moved = list.apply(List.filled_by(100_000, i => change(10 * i, 10 * i + 1, [])))
+  expect list.size() == 900_000 and list.list() == numbers(0, 1_000_000).filter(n => n % 10 != 0)
+  expect moved.bytes() <= 7_200_000 and moved.rebuilt == 0 and list.ring_size() == 4096
+}
+
+test "moving a row down ten places moves only the rows between" {
+  var list = extended(1_000_000)
+  expect list.apply([change(1000, 1001, []), change(1011, 1011, [1000])]).bytes() <= 80
+  expect list.list() == numbers(0, 1000) + numbers(1001, 1011) + [1000] + numbers(1011, 1_000_000)
+}
+
+// How far a change is from the one before, how many records it removes, and how many it inserts.
+data Sketch { gap: Length, removed: Length, inserted: Length }
+type Length = nothing | one | few(u8) | many(u16)
+type Sketches = List<Sketch> where it.size <= 30
+
+fn Length.count(self) -> Int {
+  match self {
+    :nothing => 0
+    :one => 1
+    :few(count) => count
+    :many(count) => count % 1000
+  }
+}
+
+// Cuts the sketches down to fit the list. Each new record is `next` or above, and no two are alike.
+fn sketched(sketches: [Sketch], size: Size, next: Int) -> List<Change<Int>> {
+  var changes = List<Change<Int>>(), end = 0
+  for index, sketch in sketches {
+    start = min(end + sketch.gap.count(), size)
+    end = min(start + sketch.removed.count(), size)
+    first = next + index * 1000
+    changes.push(change(start, end, numbers(first, first + sketch.inserted.count())))
+  }
+
+  changes
+}
+
+// The bytes that separate calls move, last change first, or none if one of them rebuilds the list.
+fn bytes_by_hand(list: RingList<Int>, changes: [Change<Int>]) -> Int? {
+  var edited = copy list, bytes = 0
+  for each_change in reverse changes {
+    Change { start, end, records } = each_change
+    overwritten = min(end - start, records.size)
+    bytes += edited.remove_range(start + overwritten, end).bytes()
+    bytes += edited.insert_all(start + overwritten, records[overwritten..]).bytes()
+    if edited.ring_size() != list.ring_size() { return none }
+  }
+
+  bytes
+}
+
+// A list whose rings have turned, so that copying one afresh would change its slots.
+fn turned(size: Size) -> RingList<Int> {
+  var list = RingList<Int>.new(record_bytes: 8)
+  for n in 1..=size { list.insert(0, -n) }
+  list
+}
+
+type FewBatches = List<Sketches> where it.size <= 4
+
+test "a batch does what a plain list would, and moves no more than by hand" (batches: FewBatches) {
+  // These sizes are near the limits of their rings, so that some batches rebuild.
+  var list = turned(each(0, 70, 260, 1000)), plain = list.list()
+  for index, sketches in batches {
+    changes = sketched(sketches, plain.size, next: index * 30_000)
+    before = copy list
+    moved = list.apply(changes)
+    for each_change in reverse changes {
+      plain.replace_range(each_change.start, each_change.end, each_change.records)
+    }
+
+    expect list.list() == plain
+
+    // Rings of r suit from r² / 64 to r² / 4 records, and those of 16 suit any fewer.
+    square = before.ring_size() * before.ring_size()
+    if plain.size <= square / 4 and (plain.size >= square / 64 or square == 16 * 16) {
+      expect list.ring_size() == before.ring_size() and moved.rebuilt == 0
+    } else {
+      expect list.ring_size() != before.ring_size()
+      expect moved.rebuilt <= min(before.size(), plain.size) * 8
+    }
+
+    old_slots = slots(before)
+    var displaced = 0
+    for position, record in plain {
+      displaced += Int(old_slots.has(record) and before.get(position) != record)
+    }
+
+    expect moved.shifted + moved.passed <= displaced * 8
+    if bytes_by_hand(before, changes) is some(bytes) { expect moved.bytes() <= bytes }
+
+    relocated =
+      slots(list).count((record, slot) => old_slots.get(record) is some(was) and was != slot)
+    expect relocated * 8 <= moved.bytes()
+  }
 }
