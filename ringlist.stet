@@ -43,6 +43,9 @@ pub type Change<T: Plain> = batch.Change<T>
 // The failure of a batch that's refused. Its `index` is the first wrong change, counting from 0.
 pub type WrongChange = batch.WrongChange
 
+// `undo` is the batch that takes the list back to what it was.
+pub data Applied<T: Plain> { undo: List<Change<T>>, moved: Moved }
+
 // An iterator whose items are slices of a list's own memory.
 pub type Slices<T: Plain> = chain.Slices<T>
 
@@ -85,10 +88,17 @@ pub fn RingList.list(self) -> List<T> {
   claim terminates
   claim identical(result, @items())
 
+  @list_in(0, @size())
+}
+
+fn RingList.list_in(self, start: Size, end: Size) -> List<T> {
+  require start <= end <= @size()
+  claim identical(result, @items()[start..end])
+
   var records = List<T>()
-  records.reserve_exact(@size())
-  for slice in @slices() {
-    invariant identical(records + _rest.unread(), @items())
+  records.reserve_exact(end - start)
+  for slice in @slices_in(start, end) {
+    invariant identical(records + _rest.unread(), @items()[start..end])
 
     records.extend(slice)
   }
@@ -186,10 +196,36 @@ pub fn RingList.remove_range(edit self, start: Int, end: Int) -> ignorable Moved
 // The call then fails, and changes nothing.
 pub fn RingList.apply(edit self, changes: [Change<T>]) -> ignorable Moved fails WrongChange {
   batch.check(changes, @size())
+  @apply_checked(changes)
+}
+
+// Like `apply`, and also returns the batch that undoes this one. That has a change for each of
+// these, in order, with its positions in the new list and the records that it removed.
+pub fn RingList.apply_with_undo(edit self, changes: [Change<T>]) -> Applied<T> fails WrongChange {
+  batch.check(changes, @size())
+  undo = @undo_for(changes)
+  Applied { undo, moved: @apply_checked(changes) }
+}
+
+fn RingList.apply_checked(edit self, changes: [Change<T>]) -> Moved {
   size = batch.size_after(changes, @size())
   if sizing.can_keep(@chain.bits, size) { return @report(@chain.apply(changes, size), 0) }
   rebuilt = @chain.apply_in_rebuild(changes, sizing.ring_bits(@chain.bits, size))
   @report(Copies {}, rebuilt)
+}
+
+// Makes the undo for a batch that's about to be applied.
+fn RingList.undo_for(self, changes: [Change<T>]) -> List<Change<T>> {
+  var undo = List<Change<T>>(), distance = 0
+  undo.reserve_exact(changes.size)
+  for change in changes {
+    start = change.start + distance
+    records = @list_in(change.start, change.end)
+    undo.push(Change { start, end: start + change.records.size, records })
+    distance += change.growth()
+  }
+
+  undo
 }
 
 // Rebuilds the list if its rings don't suit `size` records, and returns how many records that
