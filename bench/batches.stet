@@ -1,0 +1,87 @@
+// Times batches against the same changes made by separate calls. The argument is the number of
+// records.
+import ringlist { Change, RingList }
+
+type Batch = List<Change<Int>>
+
+// Makes the changes last first, each by the quickest call that there is for it.
+fn apply_by_hand(edit list: RingList<Int>, changes: [Change<Int>]) {
+  for change in reverse changes {
+    overwritten = min(change.end - change.start, change.records.size)
+    for offset, record in change.records[..overwritten] {
+      if edit list.get(change.start + offset) is some(place) { place = record }
+    }
+
+    at = change.start + overwritten
+    match change.records.size - (change.end - change.start) {
+      0 => {}
+      1 => { list.insert(at, change.records[overwritten]) }
+      -1 => { list.remove(at) }
+      growth if growth > 0 => { list.insert_all(at, change.records[overwritten..]) }
+      else => { list.remove_range(at, change.end) }
+    }
+  }
+}
+
+// Applies a batch and its undo by turns for a fifth of a second, and returns the mean time of one
+// in microseconds.
+fn time_batch<E>(
+  size: Size,
+  changes: Batch,
+  apply: fn(edit RingList<Int>, [Change<Int>]) fails E,
+) -> F64 {
+  var list = RingList<Int>.new(record_bytes: 8)
+  list.extend(List.filled_by(size, n => n))
+  undo = list.apply_with_undo(changes).undo
+  start = Clock.monotonic()
+  var rounds = 0
+  while Clock.monotonic() - start < 200ms {
+    // A longer run has fewer readings of the clock.
+    for _ in 0..=rounds / 8 {
+      apply(edit list, undo)
+      apply(edit list, changes)
+      rounds += 1
+    }
+  }
+
+  (Clock.monotonic() - start).float_seconds() * 1e6 / F64(2 * rounds)
+}
+
+fn compare(name: Str, size: Size, changes: Batch) {
+  times = [
+    time_batch(size, changes, (edit list, batch) => { list.apply(batch) }),
+    time_batch(size, changes, (edit list, batch) => { _ = list.apply_with_undo(batch) }),
+    time_batch(size, changes, apply_by_hand),
+  ]
+
+  Console.print("{name.pad_end(36)}{times.map(time => time.to_fixed(1).pad_start(12)).join("")}")
+}
+
+// Removes `count` ranges of `length` records, at even steps through the first `span` records.
+fn removals(count: Size, length: Size, span: Size) -> Batch {
+  List.filled_by(count, i => {
+    start = (2 * i + 1) * (span - length) / (2 * count)
+    Change<Int> { start, end: start + length }
+  })
+}
+
+fn main() -> u8 {
+  if Env.args() is [arg] and arg.to_int() is some(size) and size >= 1_000_000 {
+    Console.print(
+      "{size.with_commas()} records of 8 bytes, in µs: apply, with undo, separate calls"
+    )
+    for count in [1, 3, 10, 100, 1000, 10_000, 100_000] {
+      compare("{count.with_commas()} of one record", size, removals(count, 1, size))
+    }
+
+    for count in [3, 100, 1000] {
+      compare("{count.with_commas()} of 100 records", size, removals(count, 100, size))
+    }
+
+    compare("10,000 of one record, near the front", size, removals(10_000, 1, 50_000))
+    return 0
+  }
+
+  Log.line("usage: batches RECORDS, with a million or more")
+  2
+}
