@@ -1,7 +1,7 @@
 // Takes a list up to ten million records and back down to none, by random edits of every kind and
 // scale. It must match a plain list throughout, and no edit may move more than the README says.
 import random
-import ringlist { Moved, RingList }
+import ringlist { Change, Moved, RingList }
 
 const peak_size = 10_000_000
 const record_bytes = 8
@@ -38,6 +38,49 @@ fn Lists.remove(edit self, count: Size) {
   @plain.remove_range(start, end)
 }
 
+// Picks up to a million changes, all over the list. Together they may remove any part of it, and
+// may insert as much as it has.
+fn Lists.pick_batch(edit self) -> List<Change<Int>> {
+  count = @pick_length(1_000_000)
+  step = @plain.size / (count + 1)
+  most_removed = @rng.below(step + 1)
+  most_inserted = @rng.below(step + 2)
+  var changes = List<Change<Int>>()
+  for index in 0..count {
+    removed = @rng.below(most_removed + 1)
+    start = index * step + @rng.below(step - removed + 1)
+    records = List.filled_by(@rng.below(most_inserted + 1), i => @next_record + i)
+    @next_record += records.size
+    changes.push(Change { start, end: start + removed, records })
+  }
+
+  changes
+}
+
+// Applies a batch, and then its undo.
+fn Lists.patch_and_undo(edit self) {
+  changes = @pick_batch()
+  before = replace(edit @plain, [])
+  var kept_start = 0, displaced = 0
+  for change in changes + [Change { start: before.size, end: before.size }] {
+    if @plain.size != kept_start { displaced += change.start - kept_start }
+    @plain.extend(before[kept_start..change.start])
+    @plain.extend(change.records)
+    kept_start = change.end
+  }
+
+  most_rebuilt = min(before.size, @plain.size)
+  applied = @rings.apply_with_undo(changes)
+  @check_contents()
+  @plain = before
+  undone = @rings.apply(applied.undo)
+  @check_contents()
+  for moved in [applied.moved, undone] {
+    check(moved.shifted + moved.passed <= displaced * record_bytes, "a batch moved too much")
+    check(moved.rebuilt <= most_rebuilt * record_bytes, "a batch's rebuild copied too much")
+  }
+}
+
 fn Lists.check_cost(self, moved: Moved, count: Size, back_size: Size, ring_size: Size) {
   most_passed = count % ring_size * back_size.ceil_div(ring_size)
   check(moved.shifted <= ring_size / 2 * record_bytes, "over half of a ring was shifted")
@@ -66,6 +109,7 @@ fn Lists.churn(edit self) {
   }
 
   @check_contents()
+  if @rng.below(4) == 0 { @patch_and_undo() }
 }
 
 fn main() {

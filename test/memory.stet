@@ -1,6 +1,6 @@
 // Checks that a rebuild doesn't hold the list in memory twice, whether its rings grow or shrink.
 // The process's peak memory never falls, so each rebuild is made while the process is at its peak.
-import ringlist { Moved, RingList }
+import ringlist { Change, Moved, RingList }
 import unix { Process }
 
 type Record = [Int; 8]
@@ -17,7 +17,7 @@ fn peak_bytes() -> Int {
 }
 
 // A rebuild needs a few spare rings. A quarter of the list also leaves room for the allocator.
-fn check_rebuild(edit_name: Str, rebuilding_edit: fn() -> Moved) {
+fn check_rebuild<E>(edit_name: Str, rebuilding_edit: fn() -> Moved fails E) {
   before = peak_bytes()
   list_bytes = rebuilding_edit().rebuilt
   extra_bytes = peak_bytes() - before
@@ -41,5 +41,10 @@ fn main() {
   list.remove_range(kept, list.size())
   ballast = List.filled_by(freed_rings, _ => List.filled(list.ring_size(), record))
   check_rebuild("remove", () => list.remove(1000).moved)
+
+  // Filling the new rings to their limit takes the process to a new peak.
+  while list.size() < 4096 * 4096 / 4 { list.push(record) }
+  changes = List.filled_by(1000, i => Change { start: 4000 * i, end: 4000 * i, records: [record] })
+  check_rebuild("apply", () => list.apply(changes))
   Console.print("The ballast had {ballast.sum(ring => ring.size).with_commas()} records.")
 }
