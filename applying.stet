@@ -3,6 +3,9 @@ part of chain
 
 // Makes the changes in whichever way copies fewer records. `size` is the size after the batch.
 internal fn Chain.apply(edit self, changes: [Change<T>], size: Size) -> Copies {
+  proved require @can_apply(changes) and size == @size + growth_of(changes, changes.size)
+  claim @bits == old @bits and identical(@items(), patched((old self).items(), changes))
+
   if @copies_fewer_in_turn(changes, than: batch.displaced(changes, @size)) {
     @apply_in_turn(changes)
   } else {
@@ -50,8 +53,19 @@ fn Chain.count_leaving(self, end: Size, distance: Int) -> Int {
 
 // Makes the changes one at a time. The last goes first, so that the others' positions stay right.
 fn Chain.apply_in_turn(edit self, changes: [Change<T>]) -> Copies {
+  spec before = (old self).items()
+  proved require @can_apply(changes)
+  claim @bits == old @bits and identical(@items(), patched(before, changes))
+
   var copies = Copies {}
-  for change in reverse changes {
+  for index, change in reverse changes {
+    invariant @bits == old @bits
+    invariant identical(
+      @items(),
+      before[..run_end(changes, index, before.size)] + patched_from(before, changes, index),
+    )
+
+    proof batch.run_stays_inside(changes, index, before.size)
     copies.add(@replace(change.start, change.end, change.records))
   }
 
@@ -61,9 +75,18 @@ fn Chain.apply_in_turn(edit self, changes: [Change<T>]) -> Copies {
 // Overwrites as many records as it can, and then inserts or removes the rest. The edits of a single
 // record copy the same records as those of a range, but more quickly.
 fn Chain.replace(edit self, start: Size, end: Size, records: [T]) -> Copies {
+  proved require start <= end <= @size <= max_working_size
+  proved require @size + records.size - (end - start) <= max_working_size
+  claim @bits == old @bits
+  claim identical(@items(), (old self).items()[..start] + records + (old self).items()[end..])
+
   overwritten = min(end - start, records.size)
   @write(start, records[..overwritten])
   at = start + overwritten
+  prove identical(
+    @items(),
+    (old self).items()[..start] + records[..overwritten] + (old self).items()[at..],
+  )
   match records.size - (end - start) {
     0 => Copies {}
     1 => @insert(at, records[overwritten])
@@ -77,6 +100,10 @@ fn Chain.replace(edit self, start: Size, end: Size, records: [T]) -> Copies {
 // toward the front go first, from the front, and then the others from the back, so that no record
 // is overwritten before it's been read. `size` is the size after the batch.
 fn Chain.apply_in_one_pass(edit self, changes: [Change<T>], size: Size) -> Copies {
+  spec before = (old self).items()
+  proved require @can_apply(changes) and size == @size + growth_of(changes, changes.size)
+  claim @bits == old @bits and identical(@items(), patched(before, changes))
+
   old_size = @size
   if size > old_size {
     @reserve(size, batch.first_record(changes) else panic("only new records make a list longer"))
@@ -86,19 +113,42 @@ fn Chain.apply_in_one_pass(edit self, changes: [Change<T>], size: Size) -> Copie
   // `distance` is how far the run of kept records after a change has to go.
   var copies = Copies {}, distance = 0
   for index, change in changes {
+    invariant @bits == old @bits and @size == max(size, old_size)
+    invariant distance == growth_of(changes, index)
+    invariant are_runs_lowered(@items(), before, changes, index)
+    invariant identical(
+      @items()[run_end(changes, index, old_size)..old_size],
+      before[run_end(changes, index, old_size)..],
+    )
+
+    spec earlier = @items()
+    proof batch.run_stays_inside(changes, index, old_size)
     distance += change.growth()
     if distance < 0 {
       copies.add(@move(change.end, batch.kept_end(changes, index + 1, old_size), distance))
     }
+
+    proof lowered_runs_stay(earlier, @items(), before, changes, index)
   }
 
   for index, change in reverse changes {
+    invariant @bits == old @bits and @size == max(size, old_size)
+    invariant distance == growth_of(changes, index)
+    invariant are_runs_lowered(@items(), before, changes, index)
+    invariant identical(
+      @items()[size - patched_from(before, changes, index).size..size],
+      patched_from(before, changes, index),
+    )
+
+    spec earlier = @items()
+    proof batch.run_stays_inside(changes, index, old_size)
     if distance > 0 {
       copies.add(@move(change.end, batch.kept_end(changes, index + 1, old_size), distance))
     }
 
     distance -= change.growth()
     @write(change.start + distance, change.records)
+    proof lowered_runs_stay(earlier, @items(), before, changes, index)
   }
 
   @size = size
@@ -109,8 +159,21 @@ fn Chain.apply_in_one_pass(edit self, changes: [Change<T>], size: Size) -> Copie
 // Copies the records from `start` up to `end` by any distance but 0, beginning at the leading end.
 // Each piece is in one ring, and goes to one ring.
 fn Chain.move(edit self, start: Size, end: Size, distance: Int) -> Copies {
+  proved require distance != 0 and start <= end <= @size
+  proved require 0 <= start + distance and end + distance <= @size
+  claim @has_copied(old self, start, end, distance)
+
   var copies = Copies {}, left = end - start
   while left > 0 {
+    invariant 0 <= left <= end - start
+    invariant if distance > 0 {
+      @has_copied(old self, start + left, end, distance)
+    } else {
+      @has_copied(old self, start, end - left, distance)
+    }
+
+    decreases left
+
     (from, count) = if distance > 0 {
       last = start + left - 1
       piece = min(left, min(@offset_of(last), @offset_of(last + distance)) + 1)
@@ -121,7 +184,7 @@ fn Chain.move(edit self, start: Size, end: Size, distance: Int) -> Copies {
     }
 
     if @ring_of(from) == @ring_of(from + distance) {
-      copies.shifted += @rings[@ring_of(from)].shift(@offset_of(from), count, distance)
+      copies.shifted += @shift(from, count, distance)
     } else {
       copies.passed += @transfer(from, count, distance)
     }
@@ -132,19 +195,41 @@ fn Chain.move(edit self, start: Size, end: Size, distance: Int) -> Copies {
   copies
 }
 
+// Like `transfer`, for records that stay in their ring.
+fn Chain.shift(edit self, start: Size, count: Size, distance: Int) -> Size {
+  proved require @is_in_one_ring(start, count)
+    and @is_in_one_ring(start + distance, count)
+    and ring_number(start, @bits) == ring_number(start + distance, @bits)
+  claim result == count and @has_copied(old self, start, start + count, distance)
+
+  @rings[@ring_of(start)].shift(@offset_of(start), count, distance)
+}
+
 // Makes the changes on the way to rings of another size, so that each kept record is copied once
 // and no removed one is. Returns how many were copied. Like `rebuild`, it frees each old ring as
 // soon as it's done with it.
 internal fn Chain.apply_in_rebuild(edit self, changes: [Change<T>], bits: RingBits) -> Size {
+  spec before = (old self).items()
+  proved require @can_apply(changes)
+  claim @bits == bits and identical(@items(), patched(before, changes))
+
   old_ring_size = @ring_size()
   Chain { rings, size, .. } = replace(edit self, Chain.new(bits, @record_bytes))
   var next = 0, position = 0, copied = 0
   for index, ring in take rings {
+    invariant @bits == bits and is_rebuilt_up_to(@items(), before, changes, next, position)
+    invariant position >= min(index * old_ring_size, size)
+
     ring_end = min((index + 1) * old_ring_size, size)
     while position < ring_end {
+      invariant @bits == bits and is_rebuilt_up_to(@items(), before, changes, next, position)
+      invariant position >= min(index * old_ring_size, size)
+      decreases size - position + changes.size - next
+
       kept_end = batch.kept_end(changes, next, size)
       if position < kept_end {
         run = ring.run(position, min(kept_end, ring_end) - position)
+        prove identical(run, before[position..position + run.size])
         @append(run)
         position += run.size
         copied += run.size
@@ -157,11 +242,18 @@ internal fn Chain.apply_in_rebuild(edit self, changes: [Change<T>], bits: RingBi
   }
 
   // Any changes that are left are insertions at the very end.
-  for change in changes[next..] { @append(change.records) }
+  for done, change in changes[next..] {
+    invariant @bits == bits and is_rebuilt_up_to(@items(), before, changes, next + done, size)
+
+    @append(change.records)
+  }
+
   copied
 }
 
 fn Chain.append(edit self, records: [T]) {
+  claim @bits == old @bits and identical(@items(), (old self).items() + records)
+
   filler = records.first() else return
   at = @size
   @reserve(at + records.size, filler)

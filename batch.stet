@@ -1,5 +1,6 @@
 // A batch is a sequence of changes, whose positions all refer to the list as it was before them.
 // This module has what's true of a batch whatever the list is stored in.
+part proofs/batch
 
 // Replaces the records from `start` up to but not including `end`.
 pub data Change<T: Plain> { start: Int, end: Int, records: List<T> = [] }
@@ -13,14 +14,112 @@ pub WrongChange is Shown {
   }
 }
 
+// Whether a change's range is outside the list, ends before it starts, or starts before the
+// previous change ends.
+pub spec fn is_wrong<T: Plain>(changes: [Change<T>], index: Int, size: Int) -> Bool {
+  require 0 <= index < changes.size
+
+  change = changes[index]
+  change.start < 0
+    or change.end > size
+    or change.end < change.start
+    or (index > 0 and change.start < changes[index - 1].end)
+}
+
+pub spec fn fits<T: Plain>(changes: [Change<T>], size: Int) -> Bool {
+  size >= 0 and every index in 0..changes.size { not is_wrong(changes, index, size) }
+}
+
+pub spec fn is_first_wrong<T: Plain>(changes: [Change<T>], index: Int, size: Int) -> Bool {
+  0 <= index < changes.size
+    and is_wrong(changes, index, size)
+    and every earlier in 0..index { not is_wrong(changes, earlier, size) }
+}
+
+// A batch keeps a run of records before each change, and one after the last. This is where the run
+// with this index starts.
+pub spec fn run_start<T: Plain>(changes: [Change<T>], index: Int) -> Int {
+  require 0 <= index <= changes.size
+
+  if index == 0 { 0 } else { changes[index - 1].end }
+}
+
+pub spec fn run_end<T: Plain>(changes: [Change<T>], index: Int, size: Int) -> Int {
+  require 0 <= index <= changes.size
+
+  if index == changes.size { size } else { changes[index].start }
+}
+
+// How much longer the first `count` changes make the list, which is how far the next run moves.
+pub spec fn growth_of<T: Plain>(changes: [Change<T>], count: Int) -> Int {
+  require 0 <= count <= changes.size
+  decreases count
+
+  if count == 0 { return 0 }
+  change = changes[count - 1]
+  growth_of(changes, count - 1) + change.records.size - (change.end - change.start)
+}
+
+// What a plain list holds after a batch: its first run, and then each change's records and the run
+// that follows them.
+pub spec fn patched<T: Plain>(items: [T], changes: [Change<T>]) -> [T] {
+  require fits(changes, items.size)
+  claim result.size == items.size + growth_of(changes, changes.size)
+
+  items[..run_end(changes, 0, items.size)] + patched_from(items, changes, 0)
+}
+
+// The part of that which begins with the records of the change at `index`.
+pub spec fn patched_from<T: Plain>(items: [T], changes: [Change<T>], index: Int) -> [T] {
+  require fits(changes, items.size), 0 <= index <= changes.size
+  claim run_end(changes, index, items.size) + growth_of(changes, index) + result.size
+    == items.size + growth_of(changes, changes.size)
+  decreases changes.size - index
+
+  if index == changes.size { return [] }
+  change = changes[index]
+  change.records
+    + items[change.end..run_end(changes, index + 1, items.size)]
+    + patched_from(items, changes, index + 1)
+}
+
+// Whether `undo` has a change for each of the batch's, with its positions in the new list and the
+// records that it removed.
+pub spec fn is_undo<T: Plain>(undo: [Change<T>], items: [T], changes: [Change<T>]) -> Bool {
+  require fits(changes, items.size)
+
+  undo.size == changes.size
+    and every index in 0..changes.size { undoes_change(undo[index], items, changes, index) }
+}
+
+pub spec fn undoes_change<T: Plain>(
+  undo: Change<T>,
+  items: [T],
+  changes: [Change<T>],
+  index: Int,
+) -> Bool {
+  require fits(changes, items.size), 0 <= index < changes.size
+
+  change = changes[index]
+  undo.start == change.start + growth_of(changes, index)
+    and undo.end == undo.start + change.records.size
+    and identical(undo.records, items[change.start..change.end])
+}
+
 // How much longer a change makes the list, which is negative if it makes it shorter.
 internal fn Change.growth(self) -> Int { @records.size - (@end - @start) }
 
 // Refuses a batch that doesn't fit a list of `size` records. The positions may be any Ints, so
 // they're only compared.
 pub fn check<T: Plain>(changes: [Change<T>], size: Size) fails WrongChange {
+  claim fails == not fits(changes, size)
+  claim if fails wrong { is_first_wrong(changes, wrong.index, size) }
+
   var previous_end = 0
   for index, change in changes {
+    invariant previous_end == run_start(changes, index) and previous_end >= 0
+    invariant every earlier in 0..index { not is_wrong(changes, earlier, size) }
+
     if not (previous_end <= change.start <= change.end <= size) { fail WrongChange { index } }
     previous_end = change.end
   }
@@ -28,8 +127,17 @@ pub fn check<T: Plain>(changes: [Change<T>], size: Size) fails WrongChange {
 
 // The size of a list after a batch that fits it.
 internal fn size_after<T: Plain>(changes: [Change<T>], size: Size) -> Size {
+  proved require fits(changes, size)
+  claim result == size + growth_of(changes, changes.size) and result <= Size.max_items()
+
   var total = i128(size)
-  for change in changes { total += change.growth() }
+  for index, change in changes {
+    invariant total == size + growth_of(changes, index)
+
+    total += change.growth()
+  }
+
+  proof run_stays_inside(changes, changes.size, size)
   if total > Size.max_items() { list_is_too_long() }
   Size(total)
 }
@@ -38,6 +146,8 @@ pub fn list_is_too_long() -> never { panic("a list can't hold more than 2^48 rec
 
 // Where the run of kept records before a change ends. The last run has no change after it.
 pub fn kept_end<T: Plain>(changes: [Change<T>], index: Size, size: Size) -> Int {
+  claim if index <= changes.size { result == run_end(changes, index, size) }
+
   if index < changes.size { changes[index].start } else { size }
 }
 

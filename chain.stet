@@ -1,9 +1,9 @@
 // A list that's stored in rings of one size. Every ring before the last record's is full, so a
 // position's high bits pick the ring and its low bits are the offset. Only a rebuild changes
 // the ring size.
-part applying, proofs/chain
+part applying, proofs/applying, proofs/chain
 
-import ./batch { Change }
+import ./batch { Change, fits, growth_of, patched, patched_from, run_end, run_start }
 import ./passing
 import ./ring { Ring, wrapped }
 
@@ -13,7 +13,10 @@ pub type RingBits = Int where 1 <= it <= 30
 // A list holds no more records than a plain List can, which keeps the sums of positions in range.
 pub const max_size = Size.max_items()
 
-// How many records an edit copied within the ring where it happened, and from ring to ring.
+// Partway through a batch, it may hold both the records that it had and those that it will have.
+const max_working_size = 2 * max_size
+
+// How many records an edit copied within a ring, and from ring to ring.
 pub data Copies { shifted: Int = 0, passed: Int = 0 }
 
 inline fn Copies.add(edit self, more: Copies) {
@@ -212,7 +215,7 @@ fn Chain.run(self, start: Size, end: Size) -> [T] {
 
 internal fn Chain.insert(edit self, at: Size, record: T) -> Copies {
   require at <= @size
-  proved require @size < max_size
+  proved require @size < max_working_size
   claim never panics
   claim terminates
   claim @bits == old @bits
@@ -282,7 +285,7 @@ pub fn Chain.remove(edit self, at: Size) -> (T, Copies) {
 // the rest by sliding.
 internal fn Chain.insert_all(edit self, at: Size, records: [T]) -> Copies {
   require at <= @size
-  proved require @size + records.size <= max_size
+  proved require @size + records.size <= max_working_size
   claim never panics
   claim terminates
   claim @size == old @size + records.size and @bits == old @bits
@@ -310,7 +313,7 @@ internal fn Chain.insert_all(edit self, at: Size, records: [T]) -> Copies {
 // The reverse of `insert_all`: it slides until the gap is a whole number of rings, and drops those.
 internal fn Chain.remove_range(edit self, start: Size, end: Size) -> Copies {
   require start <= end <= @size
-  proved require @size <= max_size
+  proved require @size <= max_working_size
   claim never panics
   claim terminates
   claim @size == old @size - (end - start) and @bits == old @bits
@@ -380,7 +383,7 @@ internal fn Chain.rebuild(edit self, bits: RingBits) {
 // Opens a gap of `count` rings at a position, by splitting its ring in two. The longer side keeps
 // the ring, and the shorter side is copied to a new one. Returns how many records were copied.
 fn Chain.open_rings(edit self, at: Size, count: Size, filler: T) -> Size {
-  proved require at <= @size and @size + (count << @bits) <= 2 * max_size
+  proved require at <= @size and @size + (count << @bits) <= 3 * max_size
   claim @size == old @size + (count << @bits) and @bits == old @bits
   claim @has_moved(old self, 0, at, 0) and @has_moved(old self, at, old @size, count << @bits)
   claim result == if count == 0 { 0 } else { shorter_side(old @size, at, 1 << @bits) }
@@ -444,7 +447,7 @@ fn Chain.close_rings(edit self, at: Size, count: Size) -> Size {
 // match. The records before `front_end` keep their positions. Those in between are a gap.
 fn Chain.slide(edit self, front_end: Size, back_start: Size, distance: Int) -> Copies {
   require @size + distance <= @rings.size << @bits
-  proved require distance.abs() < 1 << @bits and back_start <= @size <= 2 * max_size
+  proved require distance.abs() < 1 << @bits and back_start <= @size <= 3 * max_size
   proved require front_end <= back_start and front_end <= back_start + distance
   claim never panics
   claim terminates
@@ -495,7 +498,7 @@ inline fn Chain.pass_along(edit self, start: Size, end: Size, distance: Int) {
   spec from = (if distance > 0 { start } else { start + 1 }) << old @bits
   spec to = (if distance > 0 { end - 1 } else { end }) << old @bits
   proved require start < end <= @rings.size
-    and (end - start) << @bits <= 2 * max_size
+    and (end - start) << @bits <= 3 * max_size
     and 0 < distance.abs() < 1 << @bits
   claim @has_shape_of(old self)
   claim @has_moved(old self, from, to, distance)

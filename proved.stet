@@ -1,5 +1,6 @@
 // This file is only here for its proofs, so the package's users can't import it.
-import ./ringlist { RingList }
+import ./batch
+import ./ringlist { Change, RingList }
 import ./sizing
 
 // Inserts and removes a record in turn, at any positions, and counts the edits that rebuilt the
@@ -91,4 +92,14 @@ pub fn read_range(list: RingList<Int>, start: Int, end: Int) -> List<Int> {
   }
 
   records
+}
+
+// A batch's undo is never refused, and brings back exactly what was there.
+pub fn apply_and_undo(edit list: RingList<Int>, changes: [Change<Int>]) {
+  claim fails == not batch.fits(changes, (old list).size())
+  claim list.items() == (old list).items()
+
+  undo = list.apply_with_undo(changes).undo
+  proof batch.undo_restores(undo, (old list).items(), changes)
+  list.apply(undo)
 }

@@ -7,7 +7,7 @@
 
 pub module
 
-import ./batch
+import ./batch { fits, growth_of, is_first_wrong, is_undo, patched, undoes_change }
 import ./chain {
   Chain, Copies, is_passed_on, is_shorter_side, max_size, most_passed, moved_only_those,
   single_copies,
@@ -195,6 +195,12 @@ pub fn RingList.remove_range(edit self, start: Int, end: Int) -> ignorable Moved
 // if its range is outside the list, ends before it starts, or starts before the previous one ends.
 // The call then fails, and changes nothing.
 pub fn RingList.apply(edit self, changes: [Change<T>]) -> ignorable Moved fails WrongChange {
+  spec before = (old self).items()
+  claim fails == not fits(changes, before.size)
+  claim if fails wrong { is_first_wrong(changes, wrong.index, before.size) }
+  claim if fails { identical(self, old self) }
+  claim if succeeds { identical(@items(), patched(before, changes)) }
+
   batch.check(changes, @size())
   @apply_checked(changes)
 }
@@ -202,12 +208,22 @@ pub fn RingList.apply(edit self, changes: [Change<T>]) -> ignorable Moved fails 
 // Like `apply`, and also returns the batch that undoes this one. That has a change for each of
 // these, in order, with its positions in the new list and the records that it removed.
 pub fn RingList.apply_with_undo(edit self, changes: [Change<T>]) -> Applied<T> fails WrongChange {
+  spec before = (old self).items()
+  claim fails == not fits(changes, before.size)
+  claim if fails wrong { is_first_wrong(changes, wrong.index, before.size) }
+  claim if fails { identical(self, old self) }
+  claim if succeeds { identical(@items(), patched(before, changes)) }
+  claim if succeeds { is_undo(result.undo, before, changes) }
+
   batch.check(changes, @size())
   undo = @undo_for(changes)
   Applied { undo, moved: @apply_checked(changes) }
 }
 
 fn RingList.apply_checked(edit self, changes: [Change<T>]) -> Moved {
+  proved require fits(changes, @size())
+  claim identical(@items(), patched((old self).items(), changes))
+
   size = batch.size_after(changes, @size())
   if sizing.can_keep(@chain.bits, size) { return @report(@chain.apply(changes, size), 0) }
   rebuilt = @chain.apply_in_rebuild(changes, sizing.ring_bits(@chain.bits, size))
@@ -216,9 +232,15 @@ fn RingList.apply_checked(edit self, changes: [Change<T>]) -> Moved {
 
 // Makes the undo for a batch that's about to be applied.
 fn RingList.undo_for(self, changes: [Change<T>]) -> List<Change<T>> {
+  proved require fits(changes, @size())
+  claim is_undo(result, @items(), changes)
+
   var undo = List<Change<T>>(), distance = 0
   undo.reserve_exact(changes.size)
-  for change in changes {
+  for index, change in changes {
+    invariant distance == growth_of(changes, index) and undo.size == index
+    invariant every done in 0..index { undoes_change(undo[done], @items(), changes, done) }
+
     start = change.start + distance
     records = @list_in(change.start, change.end)
     undo.push(Change { start, end: start + change.records.size, records })

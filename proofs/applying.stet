@@ -1,0 +1,84 @@
+// Definitions and lemmas that only the proofs inside applying.stet use.
+part of chain
+
+// Whether a batch fits the chain, and the chain is within its limit before and after.
+spec fn Chain.can_apply(self, changes: [Change<T>]) -> Bool {
+  fits(changes, @size)
+    and @size <= max_size
+    and @size + growth_of(changes, changes.size) <= max_size
+}
+
+// Whether what `before` had from `start` up to `end` was copied `distance` further on, and nothing
+// else changed.
+spec fn Chain.has_copied(self, before: Chain<T>, start: Int, end: Int, distance: Int) -> Bool {
+  require 0 <= start, end <= before.capacity()
+
+  @has_shape_of(before) and every position in 0..@capacity() {
+    is_target = start <= position - distance < end
+    identical(@cell(position), before.cell(if is_target { position - distance } else { position }))
+  }
+}
+
+// Whether the runs up to and including `index` are as the first half of a pass leaves them: those
+// that go toward the front have gone, and the others are where they were.
+spec fn are_runs_lowered<T: Plain>(
+  items: [T],
+  before: [T],
+  changes: [Change<T>],
+  index: Int,
+) -> Bool {
+  require fits(changes, before.size), 0 <= index <= changes.size
+  decreases index
+
+  start = run_start(changes, index)
+  end = run_end(changes, index, before.size)
+  distance = min(growth_of(changes, index), 0)
+  0 <= start + distance
+    and end + distance <= items.size
+    and identical(items[start + distance..end + distance], before[start..end])
+    and (index == 0 or are_runs_lowered(items, before, changes, index - 1))
+}
+
+// Nothing that's written after those runs disturbs them.
+proof fn lowered_runs_stay<T: Plain>(
+  earlier: [T],
+  later: [T],
+  before: [T],
+  changes: [Change<T>],
+  index: Int,
+) {
+  require fits(changes, before.size), 0 <= index <= changes.size
+  require are_runs_lowered(earlier, before, changes, index), later.size == earlier.size
+
+  spec end = run_end(changes, index, before.size) + min(growth_of(changes, index), 0)
+
+  require every position in 0..end { identical(later[position], earlier[position]) }
+
+  claim are_runs_lowered(later, before, changes, index)
+
+  decreases index
+
+  if index > 0 {
+    lowered_runs_stay(earlier, later, before, changes, index - 1)
+  }
+}
+
+// Whether `items` is the batch's result as far as `position`, in the run before the change `next`.
+spec fn is_rebuilt_up_to<T: Plain>(
+  items: [T],
+  before: [T],
+  changes: [Change<T>],
+  next: Int,
+  position: Int,
+) -> Bool {
+  require fits(changes, before.size)
+
+  0 <= next <= changes.size
+    and run_start(changes, next) <= position <= run_end(changes, next, before.size)
+    and identical(
+      items
+        + before[position..run_end(changes, next, before.size)]
+        + patched_from(before, changes, next),
+      patched(before, changes),
+    )
+}

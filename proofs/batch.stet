@@ -1,0 +1,42 @@
+// Lemmas about batches.
+part of batch
+
+// A run of kept records never moves to before the start of the list.
+pub proof fn run_stays_inside<T: Plain>(changes: [Change<T>], index: Int, size: Int) {
+  require fits(changes, size), 0 <= index <= changes.size
+  claim run_start(changes, index) + growth_of(changes, index) >= 0
+  decreases index
+
+  if index > 0 { run_stays_inside(changes, index - 1, size) }
+}
+
+// Applying an undo to what its batch gave brings back what the batch was given.
+pub proof fn undo_restores<T: Plain>(undo: [Change<T>], items: [T], changes: [Change<T>]) {
+  require fits(changes, items.size), is_undo(undo, items, changes)
+
+  spec after = patched(items, changes)
+  claim fits(undo, after.size) and identical(patched(after, undo), items)
+
+  prove every index in 0..undo.size { not is_wrong(undo, index, after.size) } by {
+    run_stays_inside(changes, index, items.size)
+    prove patched_from(items, changes, index).size >= changes[index].records.size
+  }
+
+  undo_restores_from(undo, items, changes, after, 0)
+}
+
+proof fn undo_restores_from<T: Plain>(
+  undo: [Change<T>],
+  items: [T],
+  changes: [Change<T>],
+  after: [T],
+  index: Int,
+) {
+  require fits(changes, items.size), is_undo(undo, items, changes), fits(undo, after.size)
+  require 0 <= index <= changes.size, after.size == items.size + growth_of(changes, changes.size)
+  require identical(after[run_end(undo, index, after.size)..], patched_from(items, changes, index))
+  claim identical(patched_from(after, undo, index), items[run_end(changes, index, items.size)..])
+  decreases changes.size - index
+
+  if index < changes.size { undo_restores_from(undo, items, changes, after, index + 1) }
+}
