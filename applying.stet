@@ -1,10 +1,54 @@
 // Applies a batch of changes to a chain. The batch must have been checked against its size.
 part of chain
 
+// What separate calls copy for the changes from `index` on, in rings of one size. They go last
+// change first, and each overwrites as many records as it can, and then inserts or removes the
+// rest.
+pub spec fn copies_in_turn<T: Plain>(
+  changes: [Change<T>],
+  index: Int,
+  size: Int,
+  ring_size: Int,
+) -> Int {
+  require fits(changes, size), 0 <= index <= changes.size, ring_size > 0
+  decreases changes.size - index
+
+  if index == changes.size { return 0 }
+  change = changes[index]
+  removed = change.end - change.start
+  size_before = size + growth_of(changes, changes.size) - growth_of(changes, index + 1)
+  replacing_copies(size_before, change.start, removed, change.records.size, ring_size)
+    + copies_in_turn(changes, index + 1, size, ring_size)
+}
+
+pub spec fn replacing_copies(
+  size: Int,
+  start: Int,
+  removed: Int,
+  inserted: Int,
+  ring_size: Int,
+) -> Int {
+  require ring_size > 0
+
+  if inserted >= removed {
+    range_copies(size, start + removed, inserted - removed, ring_size)
+  } else {
+    range_copies(size - (removed - inserted), start + inserted, removed - inserted, ring_size)
+  }
+}
+
+// What the cheaper way of making a batch by hand copies.
+pub spec fn copies_by_hand<T: Plain>(changes: [Change<T>], size: Int, ring_size: Int) -> Int {
+  require fits(changes, size), ring_size > 0
+
+  min(copies_in_one_pass(changes, size), copies_in_turn(changes, 0, size, ring_size))
+}
+
 // Makes the changes in whichever way copies fewer records. `size` is the size after the batch.
 internal fn Chain.apply(edit self, changes: [Change<T>], size: Size) -> Copies {
   proved require @can_apply(changes) and size == @size + growth_of(changes, changes.size)
   claim @bits == old @bits and identical(@items(), patched((old self).items(), changes))
+  claim result.add_up_to(copies_by_hand(changes, old @size, @ring_size()))
 
   if @copies_fewer_in_turn(changes, than: batch.displaced(changes, @size)) {
     @apply_in_turn(changes)
@@ -15,8 +59,17 @@ internal fn Chain.apply(edit self, changes: [Change<T>], size: Size) -> Copies {
 
 // Works out what `apply_in_turn` would copy, and stops as soon as that's too many.
 fn Chain.copies_fewer_in_turn(self, changes: [Change<T>], than: Size) -> Bool {
+  proved require @can_apply(changes) and than <= max_size
+  claim result == (copies_in_turn(changes, 0, @size, @ring_size()) < than)
+
   var size = Int(@size), copies = 0
-  for change in reverse changes {
+  for index, change in reverse changes {
+    invariant size == @size + growth_of(changes, changes.size) - growth_of(changes, index)
+    invariant copies == copies_in_turn(changes, index, @size, @ring_size())
+
+    proof copies_only_grow(changes, index + 1, @size, @ring_size())
+    proof batch.run_stays_inside(changes, index, @size)
+    proof batch.run_fits_at_the_end(changes, index + 1, @size)
     if copies >= than { return false }
     growth = change.growth()
     at = min(change.end, change.end + growth)
@@ -30,9 +83,13 @@ fn Chain.copies_fewer_in_turn(self, changes: [Change<T>], than: Size) -> Bool {
 // How many records an insertion or a removal of `count` at `at` would copy, if there were `others`
 // besides them. It has to follow `insert_all` and `remove_range` exactly.
 fn Chain.foresee_copies(self, others: Size, at: Size, count: Size) -> Int {
+  proved require at <= others
+  claim result == range_copies(others, at, count, @ring_size())
+
   if count == 0 { return 0 }
   whole_rings = @whole_rings_for(count, back_size: others - at)
   distance = count - (whole_rings << @bits)
+  proof leaving_in_closed_form(at, others, distance, @bits)
   front = @offset_of(at)
   room = if whole_rings > 0 { @ring_size() - front } else { max(@ring_size() - front - count, 0) }
   shifted = min(front, min(others - at, room))
@@ -41,6 +98,8 @@ fn Chain.foresee_copies(self, others: Size, at: Size, count: Size) -> Int {
 
 // How many of the positions before `end` leave their rings if they move by less than a ring.
 fn Chain.count_leaving(self, end: Size, distance: Int) -> Int {
+  claim result == leaving_before(end, distance, @bits)
+
   rest = @offset_of(end)
   in_last_ring = if distance > 0 {
     max(rest + distance - @ring_size(), 0)
@@ -56,10 +115,12 @@ fn Chain.apply_in_turn(edit self, changes: [Change<T>]) -> Copies {
   spec before = (old self).items()
   proved require @can_apply(changes)
   claim @bits == old @bits and identical(@items(), patched(before, changes))
+  claim result.add_up_to(copies_in_turn(changes, 0, before.size, @ring_size()))
 
   var copies = Copies {}
   for index, change in reverse changes {
     invariant @bits == old @bits
+    invariant copies.add_up_to(copies_in_turn(changes, index, before.size, @ring_size()))
     invariant identical(
       @items(),
       before[..run_end(changes, index, before.size)] + patched_from(before, changes, index),
@@ -79,6 +140,9 @@ fn Chain.replace(edit self, start: Size, end: Size, records: [T]) -> Copies {
   proved require @size + records.size - (end - start) <= max_working_size
   claim @bits == old @bits
   claim identical(@items(), (old self).items()[..start] + records + (old self).items()[end..])
+  claim result.add_up_to(
+    replacing_copies(old @size, start, end - start, records.size, @ring_size())
+  )
 
   overwritten = min(end - start, records.size)
   @write(start, records[..overwritten])
@@ -87,6 +151,8 @@ fn Chain.replace(edit self, start: Size, end: Size, records: [T]) -> Copies {
     @items(),
     (old self).items()[..start] + records[..overwritten] + (old self).items()[at..],
   )
+  proof single_is_a_range(@size, at, @bits)
+  proof single_is_a_range(@size - 1, at, @bits)
   match records.size - (end - start) {
     0 => Copies {}
     1 => @insert(at, records[overwritten])
@@ -103,6 +169,7 @@ fn Chain.apply_in_one_pass(edit self, changes: [Change<T>], size: Size) -> Copie
   spec before = (old self).items()
   proved require @can_apply(changes) and size == @size + growth_of(changes, changes.size)
   claim @bits == old @bits and identical(@items(), patched(before, changes))
+  claim result.add_up_to(copies_in_one_pass(changes, before.size))
 
   old_size = @size
   if size > old_size {
@@ -114,6 +181,7 @@ fn Chain.apply_in_one_pass(edit self, changes: [Change<T>], size: Size) -> Copie
   var copies = Copies {}, distance = 0
   for index, change in changes {
     invariant @bits == old @bits and @size == max(size, old_size)
+    invariant copies.add_up_to(going(changes, index, old_size, -1))
     invariant distance == growth_of(changes, index)
     invariant are_runs_lowered(@items(), before, changes, index)
     invariant identical(
@@ -133,6 +201,9 @@ fn Chain.apply_in_one_pass(edit self, changes: [Change<T>], size: Size) -> Copie
 
   for index, change in reverse changes {
     invariant @bits == old @bits and @size == max(size, old_size)
+    invariant copies.add_up_to(
+      copies_in_one_pass(changes, old_size) - going(changes, index, old_size, 1)
+    )
     invariant distance == growth_of(changes, index)
     invariant are_runs_lowered(@items(), before, changes, index)
     invariant identical(
@@ -161,11 +232,11 @@ fn Chain.apply_in_one_pass(edit self, changes: [Change<T>], size: Size) -> Copie
 fn Chain.move(edit self, start: Size, end: Size, distance: Int) -> Copies {
   proved require distance != 0 and start <= end <= @size
   proved require 0 <= start + distance and end + distance <= @size
-  claim @has_copied(old self, start, end, distance)
+  claim @has_copied(old self, start, end, distance) and result.add_up_to(end - start)
 
   var copies = Copies {}, left = end - start
   while left > 0 {
-    invariant 0 <= left <= end - start
+    invariant 0 <= left <= end - start and copies.add_up_to(end - start - left)
     invariant if distance > 0 {
       @has_copied(old self, start + left, end, distance)
     } else {
@@ -212,18 +283,19 @@ internal fn Chain.apply_in_rebuild(edit self, changes: [Change<T>], bits: RingBi
   spec before = (old self).items()
   proved require @can_apply(changes)
   claim @bits == bits and identical(@items(), patched(before, changes))
+  claim result <= min(before.size, @size)
 
   old_ring_size = @ring_size()
   Chain { rings, size, .. } = replace(edit self, Chain.new(bits, @record_bytes))
   var next = 0, position = 0, copied = 0
   for index, ring in take rings {
     invariant @bits == bits and is_rebuilt_up_to(@items(), before, changes, next, position)
-    invariant position >= min(index * old_ring_size, size)
+    invariant position >= min(index * old_ring_size, size) and 0 <= copied <= min(position, @size)
 
     ring_end = min((index + 1) * old_ring_size, size)
     while position < ring_end {
       invariant @bits == bits and is_rebuilt_up_to(@items(), before, changes, next, position)
-      invariant position >= min(index * old_ring_size, size)
+      invariant position >= min(index * old_ring_size, size) and 0 <= copied <= min(position, @size)
       decreases size - position + changes.size - next
 
       kept_end = batch.kept_end(changes, next, size)
@@ -244,6 +316,7 @@ internal fn Chain.apply_in_rebuild(edit self, changes: [Change<T>], bits: RingBi
   // Any changes that are left are insertions at the very end.
   for done, change in changes[next..] {
     invariant @bits == bits and is_rebuilt_up_to(@items(), before, changes, next + done, size)
+    invariant copied <= @size
 
     @append(change.records)
   }

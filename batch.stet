@@ -83,6 +83,26 @@ pub spec fn patched_from<T: Plain>(items: [T], changes: [Change<T>], index: Int)
     + patched_from(items, changes, index + 1)
 }
 
+// How many records there are in the runs up to `index` that move toward the back, if `direction` is
+// 1, or toward the front, if it's -1.
+pub spec fn going<T: Plain>(changes: [Change<T>], index: Int, size: Int, direction: Int) -> Int {
+  require fits(changes, size), 0 <= index <= changes.size
+  claim 0 <= result <= run_end(changes, index, size)
+  decreases index
+
+  if index == 0 { return 0 }
+  run_size = run_end(changes, index, size) - run_start(changes, index)
+  is_going = growth_of(changes, index).sign() == direction
+  going(changes, index - 1, size, direction) + if is_going { run_size } else { 0 }
+}
+
+// What one pass over a plain list moves, which is each kept record whose position changes.
+pub spec fn copies_in_one_pass<T: Plain>(changes: [Change<T>], size: Int) -> Int {
+  require fits(changes, size)
+
+  going(changes, changes.size, size, -1) + going(changes, changes.size, size, 1)
+}
+
 // Whether `undo` has a change for each of the batch's, with its positions in the new list and the
 // records that it removed.
 pub spec fn is_undo<T: Plain>(undo: [Change<T>], items: [T], changes: [Change<T>]) -> Bool {
@@ -153,8 +173,15 @@ pub fn kept_end<T: Plain>(changes: [Change<T>], index: Size, size: Size) -> Int 
 
 // How many kept records change their positions, which is what one pass over a plain list moves.
 internal fn displaced<T: Plain>(changes: [Change<T>], size: Size) -> Size {
+  proved require fits(changes, size)
+  claim result == copies_in_one_pass(changes, size) and result <= size
+
   var count = 0, distance = 0
   for index, change in changes {
+    invariant distance == growth_of(changes, index)
+    invariant count == going(changes, index, size, -1) + going(changes, index, size, 1)
+    invariant 0 <= count <= run_end(changes, index, size)
+
     distance += change.growth()
     if distance != 0 { count += kept_end(changes, index + 1, size) - change.end }
   }

@@ -3,7 +3,9 @@
 // the ring size.
 part applying, proofs/applying, proofs/chain
 
-import ./batch { Change, fits, growth_of, patched, patched_from, run_end, run_start }
+import ./batch {
+  Change, copies_in_one_pass, fits, going, growth_of, patched, patched_from, run_end, run_start,
+}
 import ./passing
 import ./ring { Ring, wrapped }
 
@@ -18,6 +20,10 @@ const max_working_size = 2 * max_size
 
 // How many records an edit copied within a ring, and from ring to ring.
 pub data Copies { shifted: Int = 0, passed: Int = 0 }
+
+pub spec fn Copies.add_up_to(self, total: Int) -> Bool {
+  @shifted >= 0 and @passed >= 0 and @shifted + @passed == total
+}
 
 inline fn Copies.add(edit self, more: Copies) {
   @shifted += more.shifted
@@ -118,6 +124,29 @@ pub spec fn is_passed_on(passed: Int, others: Int, at: Int, count: Int, ring_siz
   rest = wrapped(count, ring_size)
   passed == leaving(at, others, rest, ring_size)
     or (2 * rest > ring_size and passed == leaving(at, others, rest - ring_size, ring_size))
+}
+
+// How many records in all are copied by an insertion or a removal of `count` at `at`, if there are
+// `others` besides them.
+pub spec fn range_copies(others: Int, at: Int, count: Int, ring_size: Int) -> Int {
+  require ring_size > 0
+
+  if count == 0 { return 0 }
+  distance = slide_distance(count, others - at, ring_size)
+  front = wrapped(at, ring_size)
+  back = if distance == count { max(ring_size - front - count, 0) } else { ring_size - front }
+  min(front, min(back, others - at)) + leaving(at, others, distance, ring_size)
+}
+
+// How far the `back_size` records after a range slide, once whole rings have done the rest.
+pub spec fn slide_distance(count: Int, back_size: Int, ring_size: Int) -> Int {
+  opaque
+
+  require ring_size > 0
+
+  rest = wrapped(count, ring_size)
+  is_rounded_up = (2 * rest - ring_size) * (back_size / ring_size) >= ring_size
+  if is_rounded_up { rest - ring_size } else { rest }
 }
 
 // How many of the positions from `start` up to `end` leave their rings if they move by `distance`.
@@ -292,6 +321,7 @@ internal fn Chain.insert_all(edit self, at: Size, records: [T]) -> Copies {
   claim identical(@items(), (old self).items()[..at] + records + (old self).items()[at..])
   claim is_shorter_side(result.shifted, old @size, at, records.size, @ring_size())
   claim is_passed_on(result.passed, old @size, at, records.size, @ring_size())
+  claim result.add_up_to(range_copies(old @size, at, records.size, @ring_size()))
   claim 0
     <= result.passed
     <= most_passed(wrapped(records.size, @ring_size()), old @size - at, @ring_size())
@@ -320,6 +350,7 @@ internal fn Chain.remove_range(edit self, start: Size, end: Size) -> Copies {
   claim identical(@items(), (old self).items()[..start] + (old self).items()[end..])
   claim is_shorter_side(result.shifted, @size, start, end - start, @ring_size())
   claim is_passed_on(result.passed, @size, start, end - start, @ring_size())
+  claim result.add_up_to(range_copies(@size, start, end - start, @ring_size()))
   claim 0
     <= result.passed
     <= most_passed(wrapped(end - start, @ring_size()), @size - start, @ring_size())
@@ -351,6 +382,7 @@ fn Chain.whole_rings_for(self, count: Size, back_size: Size) -> Size {
   spec distance = count - (result << @bits)
   spec rest = wrapped(count, 1 << @bits)
   claim distance == rest or (2 * rest > 1 << @bits and distance == rest - (1 << @bits))
+  claim distance == slide_distance(count, back_size, 1 << @bits)
 
   saved_in_each_ring = 2 * @offset_of(count) - @ring_size()
   (count >> @bits) + Int(saved_in_each_ring * (back_size >> @bits) >= @ring_size())

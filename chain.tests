@@ -346,7 +346,7 @@ test "what a range edit will copy is foreseen exactly" {
 }
 
 // What the edits of a range copy if they're called last change first, each after overwriting.
-fn copies_by_hand(before: Chain<Int>, changes: [Change<Int>]) -> Int {
+fn copies_of_separate_calls(before: Chain<Int>, changes: [Change<Int>]) -> Int {
   var chain = copy before, copies = Copies {}
   for change in reverse changes {
     overwritten = min(change.end - change.start, change.records.size)
@@ -368,6 +368,7 @@ test "a batch copies what the cheaper way by hand does" {
 
     var displaced = 0
     for position, record in plain { displaced += Int(record < size and record != position) }
-    expect copies.shifted + copies.passed == min(displaced, copies_by_hand(before, changes))
+    expect copies.shifted + copies.passed
+      == min(displaced, copies_of_separate_calls(before, changes))
   }
 }

@@ -9,8 +9,8 @@ pub module
 
 import ./batch { fits, growth_of, is_first_wrong, is_undo, patched, undoes_change }
 import ./chain {
-  Chain, Copies, is_passed_on, is_shorter_side, max_size, most_passed, moved_only_those,
-  single_copies,
+  Chain, Copies, copies_by_hand, range_copies, is_passed_on, is_shorter_side, max_size, most_passed,
+  moved_only_those, single_copies,
 }
 import ./sizing
 
@@ -200,6 +200,7 @@ pub fn RingList.apply(edit self, changes: [Change<T>]) -> ignorable Moved fails 
   claim if fails wrong { is_first_wrong(changes, wrong.index, before.size) }
   claim if fails { identical(self, old self) }
   claim if succeeds { identical(@items(), patched(before, changes)) }
+  claim if succeeds { is_batch_edit(old self, self, changes, result) }
 
   batch.check(changes, @size())
   @apply_checked(changes)
@@ -213,6 +214,7 @@ pub fn RingList.apply_with_undo(edit self, changes: [Change<T>]) -> Applied<T> f
   claim if fails wrong { is_first_wrong(changes, wrong.index, before.size) }
   claim if fails { identical(self, old self) }
   claim if succeeds { identical(@items(), patched(before, changes)) }
+  claim if succeeds { is_batch_edit(old self, self, changes, result.moved) }
   claim if succeeds { is_undo(result.undo, before, changes) }
 
   batch.check(changes, @size())
@@ -223,6 +225,7 @@ pub fn RingList.apply_with_undo(edit self, changes: [Change<T>]) -> Applied<T> f
 fn RingList.apply_checked(edit self, changes: [Change<T>]) -> Moved {
   proved require fits(changes, @size())
   claim identical(@items(), patched((old self).items(), changes))
+  claim is_batch_edit(old self, self, changes, result)
 
   size = batch.size_after(changes, @size())
   if sizing.can_keep(@chain.bits, size) { return @report(@chain.apply(changes, size), 0) }
@@ -319,7 +322,37 @@ pub spec fn is_range_edit<T: Plain>(
       and moved.passed == longer.in_bytes(passed)
   }
 
-  shifted_shorter_side and passed_leavers
+  shifted_shorter_side
+    and passed_leavers
+    and longer.reports(moved, range_copies(shorter.size(), at, count, ring_size))
+}
+
+// Whether a batch kept rings that suit its final size, and reported what the cheaper way of making
+// it by hand would copy. If they don't suit, the new ones must last until the list has doubled or
+// halved, and the report has only a rebuild, of no more than the shorter list.
+pub spec fn is_batch_edit<T: Plain>(
+  before: RingList<T>,
+  after: RingList<T>,
+  changes: [Change<T>],
+  moved: Moved,
+) -> Bool {
+  require fits(changes, before.size())
+
+  if sizing.suits(before.ring_size(), after.size()) {
+    after.ring_size() == before.ring_size()
+      and moved.rebuilt == 0
+      and after.reports(moved, copies_by_hand(changes, before.size(), before.ring_size()))
+  } else {
+    sizing.suits(after.ring_size(), after.size() / 2)
+      and sizing.suits(after.ring_size(), max(2 * after.size(), 1))
+      and moved.rebuilt <= after.in_bytes(min(before.size(), after.size()))
+      and after.reports(moved, 0)
+  }
+}
+
+// Whether a report has this many records as shifted or passed.
+pub spec fn RingList.reports(self, moved: Moved, records: Int) -> Bool {
+  min(moved.shifted + moved.passed, Int.max_value()) == @in_bytes(records)
 }
 
 // What a report gives for this many records.

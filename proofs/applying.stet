@@ -82,3 +82,30 @@ spec fn is_rebuilt_up_to<T: Plain>(
       patched(before, changes),
     )
 }
+
+// No change takes away from what the later ones copy.
+proof fn copies_only_grow<T: Plain>(changes: [Change<T>], index: Int, size: Int, ring_size: Int) {
+  require fits(changes, size), 0 <= index <= changes.size, ring_size > 0
+  claim copies_in_turn(changes, index, size, ring_size)
+    <= copies_in_turn(changes, 0, size, ring_size)
+  decreases index
+
+  if index > 0 {
+    copies_only_grow(changes, index - 1, size, ring_size)
+    batch.run_fits_at_the_end(changes, index, size)
+  }
+}
+
+// An edit of a single record copies as many as an edit of a range of one.
+proof fn single_is_a_range(others: Int, at: Int, bits: Int) {
+  require 1 <= bits <= 30
+  claim if 0 <= at <= others {
+    (shifted, passed) = single_copies(others, at, 1 << bits)
+    shifted >= 0 and passed >= 0 and shifted + passed == range_copies(others, at, 1, 1 << bits)
+  }
+
+  if 0 <= at <= others {
+    prove slide_distance(1, others - at, 1 << bits) == 1
+    leaving_in_closed_form(at, others, 1, bits)
+  }
+}

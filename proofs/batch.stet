@@ -10,6 +10,16 @@ pub proof fn run_stays_inside<T: Plain>(changes: [Change<T>], index: Int, size: 
   if index > 0 { run_stays_inside(changes, index - 1, size) }
 }
 
+// Nor does it move past the end.
+pub proof fn run_fits_at_the_end<T: Plain>(changes: [Change<T>], index: Int, size: Int) {
+  require fits(changes, size), 0 <= index <= changes.size
+  claim run_end(changes, index, size) + growth_of(changes, index)
+    <= size + growth_of(changes, changes.size)
+  decreases changes.size - index
+
+  if index < changes.size { run_fits_at_the_end(changes, index + 1, size) }
+}
+
 // Applying an undo to what its batch gave brings back what the batch was given.
 pub proof fn undo_restores<T: Plain>(undo: [Change<T>], items: [T], changes: [Change<T>]) {
   require fits(changes, items.size), is_undo(undo, items, changes)
