@@ -113,7 +113,9 @@ fn Chain.count_leaving(self, end: Size, distance: Int) -> Int {
 // Makes the changes one at a time. The last goes first, so that the others' positions stay right.
 fn Chain.apply_in_turn(edit self, changes: [Change<T>]) -> Copies {
   spec before = (old self).items()
-  proved require @can_apply(changes)
+  proved require @can_apply(changes) and copies_in_turn(changes, 0, @size, @ring_size()) <= max_size
+  claim never panics
+  claim terminates
   claim @bits == old @bits and identical(@items(), patched(before, changes))
   claim result.add_up_to(copies_in_turn(changes, 0, before.size, @ring_size()))
 
@@ -127,6 +129,7 @@ fn Chain.apply_in_turn(edit self, changes: [Change<T>]) -> Copies {
     )
 
     proof batch.run_stays_inside(changes, index, before.size)
+    proof copies_only_grow(changes, index, before.size, @ring_size())
     copies.add(@replace(change.start, change.end, change.records))
   }
 
@@ -168,6 +171,8 @@ fn Chain.replace(edit self, start: Size, end: Size, records: [T]) -> Copies {
 fn Chain.apply_in_one_pass(edit self, changes: [Change<T>], size: Size) -> Copies {
   spec before = (old self).items()
   proved require @can_apply(changes) and size == @size + growth_of(changes, changes.size)
+  claim never panics
+  claim terminates
   claim @bits == old @bits and identical(@items(), patched(before, changes))
   claim result.add_up_to(copies_in_one_pass(changes, before.size))
 
@@ -191,6 +196,7 @@ fn Chain.apply_in_one_pass(edit self, changes: [Change<T>], size: Size) -> Copie
 
     spec earlier = @items()
     proof batch.run_stays_inside(changes, index, old_size)
+    proof batch.run_fits_at_the_end(changes, index + 1, old_size)
     distance += change.growth()
     if distance < 0 {
       copies.add(@move(change.end, batch.kept_end(changes, index + 1, old_size), distance))
@@ -232,6 +238,8 @@ fn Chain.apply_in_one_pass(edit self, changes: [Change<T>], size: Size) -> Copie
 fn Chain.move(edit self, start: Size, end: Size, distance: Int) -> Copies {
   proved require distance != 0 and start <= end <= @size
   proved require 0 <= start + distance and end + distance <= @size
+  claim never panics
+  claim terminates
   claim @has_copied(old self, start, end, distance) and result.add_up_to(end - start)
 
   var copies = Copies {}, left = end - start
@@ -282,17 +290,22 @@ fn Chain.shift(edit self, start: Size, count: Size, distance: Int) -> Size {
 internal fn Chain.apply_in_rebuild(edit self, changes: [Change<T>], bits: RingBits) -> Size {
   spec before = (old self).items()
   proved require @can_apply(changes)
+  claim never panics
+  claim terminates
   claim @bits == bits and identical(@items(), patched(before, changes))
   claim result <= min(before.size, @size)
 
   old_ring_size = @ring_size()
   Chain { rings, size, .. } = replace(edit self, Chain.new(bits, @record_bytes))
-  var next = 0, position = 0, copied = 0
+
+  // `next` is the first change that hasn't been made, and the positions are in the old list.
+  var next = 0, position = 0, ring_end = 0, copied = 0
   for index, ring in take rings {
     invariant @bits == bits and is_rebuilt_up_to(@items(), before, changes, next, position)
-    invariant position >= min(index * old_ring_size, size) and 0 <= copied <= min(position, @size)
+    invariant ring_end == min(index * old_ring_size, size)
+    invariant position >= ring_end and 0 <= copied <= min(position, @size)
 
-    ring_end = min((index + 1) * old_ring_size, size)
+    ring_end = min(ring_end + old_ring_size, size)
     while position < ring_end {
       invariant @bits == bits and is_rebuilt_up_to(@items(), before, changes, next, position)
       invariant position >= min(index * old_ring_size, size) and 0 <= copied <= min(position, @size)
@@ -325,6 +338,8 @@ internal fn Chain.apply_in_rebuild(edit self, changes: [Change<T>], bits: RingBi
 }
 
 fn Chain.append(edit self, records: [T]) {
+  proved require @size + records.size <= max_size
+  claim never panics
   claim @bits == old @bits and identical(@items(), (old self).items() + records)
 
   filler = records.first() else return

@@ -129,11 +129,14 @@ pub spec fn undoes_change<T: Plain>(
 // How much longer a change makes the list, which is negative if it makes it shorter.
 internal fn Change.growth(self) -> Int { @records.size - (@end - @start) }
 
-// Refuses a batch that doesn't fit a list of `size` records. The positions may be any Ints, so
-// they're only compared.
-pub fn check<T: Plain>(changes: [Change<T>], size: Size) fails WrongChange {
+// Refuses a batch that doesn't fit a list of `size` records, or else returns the list's size after
+// it. The positions may be any Ints, so they're only compared until all are known to be right.
+pub fn check<T: Plain>(changes: [Change<T>], size: Size) -> Size fails WrongChange {
   claim fails == not fits(changes, size)
   claim if fails wrong { is_first_wrong(changes, wrong.index, size) }
+  claim if succeeds {
+    result == size + growth_of(changes, changes.size) and result <= Size.max_items()
+  }
 
   var previous_end = 0
   for index, change in changes {
@@ -143,12 +146,14 @@ pub fn check<T: Plain>(changes: [Change<T>], size: Size) fails WrongChange {
     if not (previous_end <= change.start <= change.end <= size) { fail WrongChange { index } }
     previous_end = change.end
   }
+
+  size_after(changes, size)
 }
 
-// The size of a list after a batch that fits it.
-internal fn size_after<T: Plain>(changes: [Change<T>], size: Size) -> Size {
+fn size_after<T: Plain>(changes: [Change<T>], size: Size) -> Size {
   proved require fits(changes, size)
   claim result == size + growth_of(changes, changes.size) and result <= Size.max_items()
+  claim before list_is_too_long() { size + growth_of(changes, changes.size) > Size.max_items() }
 
   var total = i128(size)
   for index, change in changes {
@@ -173,7 +178,8 @@ pub fn kept_end<T: Plain>(changes: [Change<T>], index: Size, size: Size) -> Int 
 
 // How many kept records change their positions, which is what one pass over a plain list moves.
 internal fn displaced<T: Plain>(changes: [Change<T>], size: Size) -> Size {
-  proved require fits(changes, size)
+  proved require fits(changes, size) and size + growth_of(changes, changes.size) <= Size.max_items()
+  claim never panics
   claim result == copies_in_one_pass(changes, size) and result <= size
 
   var count = 0, distance = 0
@@ -182,6 +188,8 @@ internal fn displaced<T: Plain>(changes: [Change<T>], size: Size) -> Size {
     invariant count == going(changes, index, size, -1) + going(changes, index, size, 1)
     invariant 0 <= count <= run_end(changes, index, size)
 
+    proof run_stays_inside(changes, index + 1, size)
+    proof run_fits_at_the_end(changes, index + 1, size)
     distance += change.growth()
     if distance != 0 { count += kept_end(changes, index + 1, size) - change.end }
   }
@@ -189,8 +197,14 @@ internal fn displaced<T: Plain>(changes: [Change<T>], size: Size) -> Size {
   count
 }
 
-pub fn first_record<T: Plain>(changes: [Change<T>]) -> T? {
-  for change in changes {
+// Returns the first of the batch's new records, if it has any.
+internal fn first_record<T: Plain>(changes: [Change<T>]) -> T? {
+  proved require every change in changes { change.start <= change.end }
+  claim if result is none { growth_of(changes, changes.size) <= 0 }
+
+  for index, change in changes {
+    invariant growth_of(changes, index) <= 0
+
     if change.records.first() is some(record) { return record }
   }
 

@@ -196,20 +196,24 @@ pub fn RingList.remove_range(edit self, start: Int, end: Int) -> ignorable Moved
 // The call then fails, and changes nothing.
 pub fn RingList.apply(edit self, changes: [Change<T>]) -> ignorable Moved fails WrongChange {
   spec before = (old self).items()
+  claim never panics except [batch.list_is_too_long]
+  claim terminates
   claim fails == not fits(changes, before.size)
   claim if fails wrong { is_first_wrong(changes, wrong.index, before.size) }
   claim if fails { identical(self, old self) }
   claim if succeeds { identical(@items(), patched(before, changes)) }
   claim if succeeds { is_batch_edit(old self, self, changes, result) }
 
-  batch.check(changes, @size())
-  @apply_checked(changes)
+  size = batch.check(changes, @size())
+  @apply_checked(changes, size)
 }
 
 // Like `apply`, and also returns the batch that undoes this one. That has a change for each of
 // these, in order, with its positions in the new list and the records that it removed.
 pub fn RingList.apply_with_undo(edit self, changes: [Change<T>]) -> Applied<T> fails WrongChange {
   spec before = (old self).items()
+  claim never panics except [batch.list_is_too_long]
+  claim terminates
   claim fails == not fits(changes, before.size)
   claim if fails wrong { is_first_wrong(changes, wrong.index, before.size) }
   claim if fails { identical(self, old self) }
@@ -217,17 +221,17 @@ pub fn RingList.apply_with_undo(edit self, changes: [Change<T>]) -> Applied<T> f
   claim if succeeds { is_batch_edit(old self, self, changes, result.moved) }
   claim if succeeds { is_undo(result.undo, before, changes) }
 
-  batch.check(changes, @size())
+  size = batch.check(changes, @size())
   undo = @undo_for(changes)
-  Applied { undo, moved: @apply_checked(changes) }
+  Applied { undo, moved: @apply_checked(changes, size) }
 }
 
-fn RingList.apply_checked(edit self, changes: [Change<T>]) -> Moved {
+fn RingList.apply_checked(edit self, changes: [Change<T>], size: Size) -> Moved {
   proved require fits(changes, @size())
+  proved require size == @size() + growth_of(changes, changes.size) and size <= max_size
   claim identical(@items(), patched((old self).items(), changes))
   claim is_batch_edit(old self, self, changes, result)
 
-  size = batch.size_after(changes, @size())
   if sizing.can_keep(@chain.bits, size) { return @report(@chain.apply(changes, size), 0) }
   rebuilt = @chain.apply_in_rebuild(changes, sizing.ring_bits(@chain.bits, size))
   @report(Copies {}, rebuilt)
@@ -235,7 +239,8 @@ fn RingList.apply_checked(edit self, changes: [Change<T>]) -> Moved {
 
 // Makes the undo for a batch that's about to be applied.
 fn RingList.undo_for(self, changes: [Change<T>]) -> List<Change<T>> {
-  proved require fits(changes, @size())
+  proved require fits(changes, @size()) and @size() + growth_of(changes, changes.size) <= max_size
+  claim never panics
   claim is_undo(result, @items(), changes)
 
   var undo = List<Change<T>>(), distance = 0
@@ -244,6 +249,8 @@ fn RingList.undo_for(self, changes: [Change<T>]) -> List<Change<T>> {
     invariant distance == growth_of(changes, index) and undo.size == index
     invariant every done in 0..index { undoes_change(undo[done], @items(), changes, done) }
 
+    proof batch.run_stays_inside(changes, index, @size())
+    proof batch.run_fits_at_the_end(changes, index, @size())
     start = change.start + distance
     records = @list_in(change.start, change.end)
     undo.push(Change { start, end: start + change.records.size, records })
