@@ -121,7 +121,6 @@ fn Chain.apply_in_turn(edit self, changes: [Change<T>]) -> Copies {
 
   var copies = Copies {}
   for index, change in reverse changes {
-    invariant @bits == old @bits
     invariant copies.add_up_to(copies_in_turn(changes, index, before.size, @ring_size()))
     invariant identical(
       @items(),

@@ -140,9 +140,6 @@ pub fn check<T: Plain>(changes: [Change<T>], size: Size) -> Size fails WrongChan
 
   var previous_end = 0
   for index, change in changes {
-    invariant previous_end == run_start(changes, index) and previous_end >= 0
-    invariant every earlier in 0..index { not is_wrong(changes, earlier, size) }
-
     if not (previous_end <= change.start <= change.end <= size) { fail WrongChange { index } }
     previous_end = change.end
   }
@@ -185,8 +182,10 @@ internal fn displaced<T: Plain>(changes: [Change<T>], size: Size) -> Size {
   var count = 0, distance = 0
   for index, change in changes {
     invariant distance == growth_of(changes, index)
-    invariant count == going(changes, index, size, -1) + going(changes, index, size, 1)
     invariant 0 <= count <= run_end(changes, index, size)
+
+    // The claim counts the two directions apart, since a pass takes them in different orders.
+    invariant count == going(changes, index, size, -1) + going(changes, index, size, 1)
 
     proof run_stays_inside(changes, index + 1, size)
     proof run_fits_at_the_end(changes, index + 1, size)
@@ -202,9 +201,7 @@ internal fn first_record<T: Plain>(changes: [Change<T>]) -> T? {
   proved require every change in changes { change.start <= change.end }
   claim if result is none { growth_of(changes, changes.size) <= 0 }
 
-  for index, change in changes {
-    invariant growth_of(changes, index) <= 0
-
+  for change in changes {
     if change.records.first() is some(record) { return record }
   }
 

@@ -335,6 +335,13 @@ internal fn Chain.insert_all(edit self, at: Size, records: [T]) -> Copies {
   var copies = Copies { shifted: @open_rings(at, whole_rings, filler) }
   @reserve(@size + distance, filler)
   copies.add(@slide(front_end: at, back_start: at + in_whole_rings, distance))
+
+  // A range that's rounded up slides by less than its remainder.
+  spec rest = wrapped(records.size, 1 << @bits)
+  prove 0 <= copies.passed <= most_passed(rest, old @size - at, 1 << @bits) by {
+    most_passed_grows(distance.abs(), rest, old @size - at, 1 << @bits)
+  }
+
   @write(at, records)
   @free_unused_rings()
   copies

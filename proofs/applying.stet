@@ -104,8 +104,5 @@ proof fn single_is_a_range(others: Int, at: Int, bits: Int) {
     shifted >= 0 and passed >= 0 and shifted + passed == range_copies(others, at, 1, 1 << bits)
   }
 
-  if 0 <= at <= others {
-    prove slide_distance(1, others - at, 1 << bits) == 1
-    leaving_in_closed_form(at, others, 1, bits)
-  }
+  if 0 <= at <= others { leaving_in_closed_form(at, others, 1, bits) }
 }

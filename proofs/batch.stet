@@ -28,7 +28,6 @@ pub proof fn undo_restores<T: Plain>(undo: [Change<T>], items: [T], changes: [Ch
   claim fits(undo, after.size) and identical(patched(after, undo), items)
 
   prove every index in 0..undo.size { not is_wrong(undo, index, after.size) } by {
-    run_stays_inside(changes, index, items.size)
     prove patched_from(items, changes, index).size >= changes[index].records.size
   }
 
