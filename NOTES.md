@@ -1,7 +1,12 @@
 # Notes
 
 ## Open questions
-None.
+- **Should an undo match its batch by index even where it then wouldn't undo it?** On 0 to 9, the
+  batch (3, 4, []), (2, 3, []) would have the undo (2, 2, [3]), (2, 2, [2]). Insertions at one
+  position go in in the order given, so that would bring back 0, 1, 3, 2. Rule 1 outranks the match,
+  so the undo is (2, 2, [2]), (2, 2, [3]). This only affects removals that touch, with nothing
+  inserted between them, and that were given out of order. Having both would take a new field in
+  `Change`, or another rule for insertions at one position.
 
 ## What must always hold
 1. After any edits, the list holds what a plain list would, given the same edits. That includes a
@@ -15,11 +20,15 @@ None.
 5. An edit or a batch reports the bytes that it really moved.
 6. The slices of a range hold exactly that range's records, in order.
 7. An edit at a valid position doesn't panic, whatever `record_bytes` is.
-8. A wrong batch doesn't panic. It's refused at its first wrong change, and changes nothing.
+8. A batch is refused just when it has a wrong change, at the first one given. It doesn't panic, and
+   changes nothing. A change is wrong if its range is outside the list, ends before it starts, or
+   overlaps that of any change given before it.
 9. Apart from a rebuild, a batch never moves more than one pass over a plain list would, or than
-   separate calls would in the same rings, last change first.
+   separate calls would in the same rings, from the back of the list to the front.
 10. A batch rebuilds at most once, and only if the rings don't suit its final size. That copies no
     more records than the list has before or after, whichever is fewer.
+11. The order of a batch's changes makes no difference to the list or the report, except among
+    insertions at one position.
 
 ## Other rules
 - Only copies of records that are already in the list count as moved. Writing new records, handing
@@ -27,6 +36,11 @@ None.
   that's held aside on its way to the next ring counts once.
 - Where a batch makes its changes one at a time, a new record is in the list once it's written. So
   it counts as moved if another of the batch's changes then copies it, as with separate calls.
+- An undo lists its changes in the order that the batch's were given. Where several of them put
+  records back at one position, they hold the removed ranges in the list's order, so one may hold
+  what another change removed. Their positions still match by index, and an empty change stays empty.
+- A batch that's already in order isn't sorted. Any other may take as much longer as a few sorts of
+  its changes would, whether it's accepted or refused, and however many records they hold.
 - The caller gives the size of a record, since a package can't measure its user's type.
 - Tuning keeps the reports and `ring_size()` as they are.
 - Alternating a range that's longer than the rest of the list can rebuild on every edit. Each such
