@@ -45,25 +45,27 @@ pub spec fn copies_by_hand<T: Plain>(changes: [Change<T>], size: Int, ring_size:
 }
 
 // Makes the changes in whichever way copies fewer records. `size` is the size after the batch.
-internal fn Chain.apply(edit self, changes: [Change<T>], size: Size) -> Copies {
+internal fn Chain.apply(edit self, sorted: any Sorted<T>, size: Size) -> Copies {
+  spec changes = sorted.changes()
   proved require @can_apply(changes) and size == @size + growth_of(changes, changes.size)
   claim @bits == old @bits and identical(@items(), patched((old self).items(), changes))
   claim result.add_up_to(copies_by_hand(changes, old @size, @ring_size()))
 
-  if @copies_fewer_in_turn(changes, than: batch.displaced(changes, @size)) {
-    @apply_in_turn(changes)
+  if @copies_fewer_in_turn(sorted, than: sorted.displaced(@size)) {
+    @apply_in_turn(sorted)
   } else {
-    @apply_in_one_pass(changes, size)
+    @apply_in_one_pass(sorted, size)
   }
 }
 
 // Works out what `apply_in_turn` would copy, and stops as soon as that's too many.
-fn Chain.copies_fewer_in_turn(self, changes: [Change<T>], than: Size) -> Bool {
+fn Chain.copies_fewer_in_turn(self, sorted: any Sorted<T>, than: Size) -> Bool {
+  spec changes = sorted.changes()
   proved require @can_apply(changes) and than <= max_size
   claim result == (copies_in_turn(changes, 0, @size, @ring_size()) < than)
 
   var size = Int(@size), copies = 0
-  for index, change in reverse changes {
+  for index in reverse 0..sorted.size() {
     invariant size == @size + growth_of(changes, changes.size) - growth_of(changes, index)
     invariant copies == copies_in_turn(changes, index, @size, @ring_size())
 
@@ -71,6 +73,7 @@ fn Chain.copies_fewer_in_turn(self, changes: [Change<T>], than: Size) -> Bool {
     proof batch.run_stays_inside(changes, index, @size)
     proof batch.run_fits_at_the_end(changes, index + 1, @size)
     if copies >= than { return false }
+    change = sorted.at(index)
     growth = change.growth()
     at = min(change.end, change.end + growth)
     copies += @foresee_copies(others: min(size, size + growth), at, count: growth.abs())
@@ -111,7 +114,8 @@ fn Chain.count_leaving(self, end: Size, distance: Int) -> Int {
 }
 
 // Makes the changes one at a time. The last goes first, so that the others' positions stay right.
-fn Chain.apply_in_turn(edit self, changes: [Change<T>]) -> Copies {
+fn Chain.apply_in_turn(edit self, sorted: any Sorted<T>) -> Copies {
+  spec changes = sorted.changes()
   spec before = (old self).items()
   proved require @can_apply(changes) and copies_in_turn(changes, 0, @size, @ring_size()) <= max_size
   claim never panics
@@ -120,7 +124,7 @@ fn Chain.apply_in_turn(edit self, changes: [Change<T>]) -> Copies {
   claim result.add_up_to(copies_in_turn(changes, 0, before.size, @ring_size()))
 
   var copies = Copies {}
-  for index, change in reverse changes {
+  for index in reverse 0..sorted.size() {
     invariant copies.add_up_to(copies_in_turn(changes, index, before.size, @ring_size()))
     invariant identical(
       @items(),
@@ -129,6 +133,7 @@ fn Chain.apply_in_turn(edit self, changes: [Change<T>]) -> Copies {
 
     proof batch.run_stays_inside(changes, index, before.size)
     proof copies_only_grow(changes, index, before.size, @ring_size())
+    change = sorted.at(index)
     copies.add(@replace(change.start, change.end, change.records))
   }
 
@@ -167,7 +172,8 @@ fn Chain.replace(edit self, start: Size, end: Size, records: [T]) -> Copies {
 // Copies each kept record straight to its new position, if that's not where it is. The runs that go
 // toward the front go first, from the front, and then the others from the back, so that no record
 // is overwritten before it's been read. `size` is the size after the batch.
-fn Chain.apply_in_one_pass(edit self, changes: [Change<T>], size: Size) -> Copies {
+fn Chain.apply_in_one_pass(edit self, sorted: any Sorted<T>, size: Size) -> Copies {
+  spec changes = sorted.changes()
   spec before = (old self).items()
   proved require @can_apply(changes) and size == @size + growth_of(changes, changes.size)
   claim never panics
@@ -177,13 +183,13 @@ fn Chain.apply_in_one_pass(edit self, changes: [Change<T>], size: Size) -> Copie
 
   old_size = @size
   if size > old_size {
-    @reserve(size, batch.first_record(changes) else panic("only new records make a list longer"))
+    @reserve(size, sorted.first_record() else panic("only new records make a list longer"))
     @size = size
   }
 
   // `distance` is how far the run of kept records after a change has to go.
   var copies = Copies {}, distance = 0
-  for index, change in changes {
+  for index in 0..sorted.size() {
     invariant @bits == old @bits and @size == max(size, old_size)
     invariant copies.add_up_to(going(changes, index, old_size, -1))
     invariant distance == growth_of(changes, index)
@@ -196,15 +202,16 @@ fn Chain.apply_in_one_pass(edit self, changes: [Change<T>], size: Size) -> Copie
     spec earlier = @items()
     proof batch.run_stays_inside(changes, index, old_size)
     proof batch.run_fits_at_the_end(changes, index + 1, old_size)
+    change = sorted.at(index)
     distance += change.growth()
     if distance < 0 {
-      copies.add(@move(change.end, batch.kept_end(changes, index + 1, old_size), distance))
+      copies.add(@move(change.end, sorted.kept_end(index + 1, old_size), distance))
     }
 
     proof lowered_runs_stay(earlier, @items(), before, changes, index)
   }
 
-  for index, change in reverse changes {
+  for index in reverse 0..sorted.size() {
     invariant @bits == old @bits and @size == max(size, old_size)
     invariant copies.add_up_to(
       copies_in_one_pass(changes, old_size) - going(changes, index, old_size, 1)
@@ -218,8 +225,9 @@ fn Chain.apply_in_one_pass(edit self, changes: [Change<T>], size: Size) -> Copie
 
     spec earlier = @items()
     proof batch.run_stays_inside(changes, index, old_size)
+    change = sorted.at(index)
     if distance > 0 {
-      copies.add(@move(change.end, batch.kept_end(changes, index + 1, old_size), distance))
+      copies.add(@move(change.end, sorted.kept_end(index + 1, old_size), distance))
     }
 
     distance -= change.growth()
@@ -286,7 +294,8 @@ fn Chain.shift(edit self, start: Size, count: Size, distance: Int) -> Size {
 // Makes the changes on the way to rings of another size, so that each kept record is copied once
 // and no removed one is. Returns how many were copied. Like `rebuild`, it frees each old ring as
 // soon as it's done with it.
-internal fn Chain.apply_in_rebuild(edit self, changes: [Change<T>], bits: RingBits) -> Size {
+internal fn Chain.apply_in_rebuild(edit self, sorted: any Sorted<T>, bits: RingBits) -> Size {
+  spec changes = sorted.changes()
   spec before = (old self).items()
   proved require @can_apply(changes)
   claim never panics
@@ -310,7 +319,7 @@ internal fn Chain.apply_in_rebuild(edit self, changes: [Change<T>], bits: RingBi
       invariant position >= min(index * old_ring_size, size) and 0 <= copied <= min(position, @size)
       decreases size - position + changes.size - next
 
-      kept_end = batch.kept_end(changes, next, size)
+      kept_end = sorted.kept_end(next, size)
       if position < kept_end {
         run = ring.run(position, min(kept_end, ring_end) - position)
         prove identical(run, before[position..position + run.size])
@@ -318,19 +327,19 @@ internal fn Chain.apply_in_rebuild(edit self, changes: [Change<T>], bits: RingBi
         position += run.size
         copied += run.size
       } else {
-        @append(changes[next].records)
-        position = changes[next].end
+        @append(sorted.at(next).records)
+        position = sorted.at(next).end
         next += 1
       }
     }
   }
 
   // Any changes that are left are insertions at the very end.
-  for done, change in changes[next..] {
-    invariant @bits == bits and is_rebuilt_up_to(@items(), before, changes, next + done, size)
+  for index in next..sorted.size() {
+    invariant @bits == bits and is_rebuilt_up_to(@items(), before, changes, index, size)
     invariant copied <= @size
 
-    @append(change.records)
+    @append(sorted.at(index).records)
   }
 
   copied

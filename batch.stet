@@ -129,14 +129,34 @@ pub spec fn undoes_change<T: Plain>(
 // How much longer a change makes the list, which is negative if it makes it shorter.
 internal fn Change.growth(self) -> Int { @records.size - (@end - @start) }
 
-// Refuses a batch that doesn't fit a list of `size` records, or else returns the list's size after
-// it. The positions may be any Ints, so they're only compared until all are known to be right.
-pub fn check<T: Plain>(changes: [Change<T>], size: Size) -> Size fails WrongChange {
+// A batch whose changes can be read in order of position. It's a trait so that the code for a batch
+// that came in order is built by itself, and pays nothing for those that didn't.
+pub trait Sorted<T: Plain> {
+  spec changes(self) -> [Change<T>]
+
+  size(self) -> Size
+    claim result == @changes().size
+
+  at(self, index: Int) -> read Change<T>
+    require 0 <= index < @size()
+    claim identical(result, @changes()[index])
+}
+
+// A batch that came in order.
+pub data AsGiven<T: Plain> { given: [Change<T>] }
+
+pub AsGiven<T: Plain> is Sorted<T> {
+  spec fn changes(self) -> [Change<T>] { @given }
+  fn size(self) -> Size { @given.size }
+  fn at(self, index: Int) -> read Change<T> { @given[index] }
+}
+
+// Refuses a batch that doesn't fit a list of `size` records, or else returns it in order.
+// The positions may be any Ints, so they're only compared.
+pub fn check<T: Plain>(changes: [Change<T>], size: Size) -> AsGiven<T> fails WrongChange {
   claim fails == not fits(changes, size)
   claim if fails wrong { is_first_wrong(changes, wrong.index, size) }
-  claim if succeeds {
-    result == size + growth_of(changes, changes.size) and result <= Size.max_items()
-  }
+  claim if succeeds { identical(result.changes(), changes) }
 
   var previous_end = 0
   for index, change in changes {
@@ -144,19 +164,21 @@ pub fn check<T: Plain>(changes: [Change<T>], size: Size) -> Size fails WrongChan
     previous_end = change.end
   }
 
-  size_after(changes, size)
+  AsGiven { given: changes }
 }
 
-fn size_after<T: Plain>(changes: [Change<T>], size: Size) -> Size {
+// How long a list of `size` records is after the batch.
+pub fn Sorted.size_after(self, size: Size) -> Size {
+  spec changes = @changes()
   proved require fits(changes, size)
   claim result == size + growth_of(changes, changes.size) and result <= Size.max_items()
   claim before list_is_too_long() { size + growth_of(changes, changes.size) > Size.max_items() }
 
   var total = i128(size)
-  for index, change in changes {
+  for index in 0..@size() {
     invariant total == size + growth_of(changes, index)
 
-    total += change.growth()
+    total += @at(index).growth()
   }
 
   proof run_stays_inside(changes, changes.size, size)
@@ -167,20 +189,21 @@ fn size_after<T: Plain>(changes: [Change<T>], size: Size) -> Size {
 pub fn list_is_too_long() -> never { panic("a list can't hold more than 2^48 records") }
 
 // Where the run of kept records before a change ends. The last run has no change after it.
-pub fn kept_end<T: Plain>(changes: [Change<T>], index: Size, size: Size) -> Int {
-  claim if index <= changes.size { result == run_end(changes, index, size) }
+pub fn Sorted.kept_end(self, index: Size, size: Size) -> Int {
+  claim if index <= @size() { result == run_end(@changes(), index, size) }
 
-  if index < changes.size { changes[index].start } else { size }
+  if index < @size() { @at(index).start } else { size }
 }
 
 // How many kept records change their positions, which is what one pass over a plain list moves.
-internal fn displaced<T: Plain>(changes: [Change<T>], size: Size) -> Size {
+internal fn Sorted.displaced(self, size: Size) -> Size {
+  spec changes = @changes()
   proved require fits(changes, size) and size + growth_of(changes, changes.size) <= Size.max_items()
   claim never panics
   claim result == copies_in_one_pass(changes, size) and result <= size
 
   var count = 0, distance = 0
-  for index, change in changes {
+  for index in 0..@size() {
     invariant distance == growth_of(changes, index)
     invariant 0 <= count <= run_end(changes, index, size)
 
@@ -189,20 +212,22 @@ internal fn displaced<T: Plain>(changes: [Change<T>], size: Size) -> Size {
 
     proof run_stays_inside(changes, index + 1, size)
     proof run_fits_at_the_end(changes, index + 1, size)
+    change = @at(index)
     distance += change.growth()
-    if distance != 0 { count += kept_end(changes, index + 1, size) - change.end }
+    if distance != 0 { count += @kept_end(index + 1, size) - change.end }
   }
 
   count
 }
 
 // Returns the first of the batch's new records, if it has any.
-internal fn first_record<T: Plain>(changes: [Change<T>]) -> T? {
+internal fn Sorted.first_record(self) -> T? {
+  spec changes = @changes()
   proved require every change in changes { change.start <= change.end }
   claim if result is none { growth_of(changes, changes.size) <= 0 }
 
-  for change in changes {
-    if change.records.first() is some(record) { return record }
+  for index in 0..@size() {
+    if @at(index).records.first() is some(record) { return record }
   }
 
   none

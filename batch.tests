@@ -26,6 +26,6 @@ test "a position at either end of the Ints is refused without a panic" {
 
 test "a batch's final size counts what it removes and what it inserts" {
   changes = [Change { start: 1, end: 4, records: [7] }, Change { start: 5, end: 5, records: [8] }]
-  expect size_after(changes, 10) == 9
-  expect size_after(changes, Size.max_items()) == Size.max_items() - 1
+  expect check(changes, 10).size_after(10) == 9
+  expect check(changes, 10).size_after(Size.max_items()) == Size.max_items() - 1
 }

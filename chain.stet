@@ -4,7 +4,8 @@
 part applying, proofs/applying, proofs/chain
 
 import ./batch {
-  Change, copies_in_one_pass, fits, going, growth_of, patched, patched_from, run_end, run_start,
+  Change, Sorted, copies_in_one_pass, fits, going, growth_of, patched, patched_from, run_end,
+  run_start,
 }
 import ./passing
 import ./ring { Ring, wrapped }

@@ -7,7 +7,7 @@
 
 pub module
 
-import ./batch { fits, growth_of, is_first_wrong, is_undo, patched, undoes_change }
+import ./batch { Sorted, fits, growth_of, is_first_wrong, is_undo, patched, undoes_change }
 import ./chain {
   Chain, Copies, copies_by_hand, range_copies, is_passed_on, is_shorter_side, max_size, most_passed,
   moved_only_those, single_copies,
@@ -204,8 +204,8 @@ pub fn RingList.apply(edit self, changes: [Change<T>]) -> ignorable Moved fails 
   claim if succeeds { identical(@items(), patched(before, changes)) }
   claim if succeeds { is_batch_edit(old self, self, changes, result) }
 
-  size = batch.check(changes, @size())
-  @apply_checked(changes, size)
+  sorted = batch.check(changes, @size())
+  @apply_checked(sorted, sorted.size_after(@size()))
 }
 
 // Like `apply`, and also returns the batch that undoes this one. That has a change for each of
@@ -221,36 +221,40 @@ pub fn RingList.apply_with_undo(edit self, changes: [Change<T>]) -> Applied<T> f
   claim if succeeds { is_batch_edit(old self, self, changes, result.moved) }
   claim if succeeds { is_undo(result.undo, before, changes) }
 
-  size = batch.check(changes, @size())
-  undo = @undo_for(changes)
-  Applied { undo, moved: @apply_checked(changes, size) }
+  sorted = batch.check(changes, @size())
+  size = sorted.size_after(@size())
+  undo = @undo_for(sorted)
+  Applied { undo, moved: @apply_checked(sorted, size) }
 }
 
-fn RingList.apply_checked(edit self, changes: [Change<T>], size: Size) -> Moved {
+fn RingList.apply_checked(edit self, sorted: any Sorted<T>, size: Size) -> Moved {
+  spec changes = sorted.changes()
   proved require fits(changes, @size())
   proved require size == @size() + growth_of(changes, changes.size) and size <= max_size
   claim identical(@items(), patched((old self).items(), changes))
   claim is_batch_edit(old self, self, changes, result)
 
-  if sizing.can_keep(@chain.bits, size) { return @report(@chain.apply(changes, size), 0) }
-  rebuilt = @chain.apply_in_rebuild(changes, sizing.ring_bits(@chain.bits, size))
+  if sizing.can_keep(@chain.bits, size) { return @report(@chain.apply(sorted, size), 0) }
+  rebuilt = @chain.apply_in_rebuild(sorted, sizing.ring_bits(@chain.bits, size))
   @report(Copies {}, rebuilt)
 }
 
 // Makes the undo for a batch that's about to be applied.
-fn RingList.undo_for(self, changes: [Change<T>]) -> List<Change<T>> {
+fn RingList.undo_for(self, sorted: any Sorted<T>) -> List<Change<T>> {
+  spec changes = sorted.changes()
   proved require fits(changes, @size()) and @size() + growth_of(changes, changes.size) <= max_size
   claim never panics
   claim is_undo(result, @items(), changes)
 
   var undo = List<Change<T>>(), distance = 0
-  undo.reserve_exact(changes.size)
-  for index, change in changes {
+  undo.reserve_exact(sorted.size())
+  for index in 0..sorted.size() {
     invariant distance == growth_of(changes, index) and undo.size == index
     invariant every done in 0..index { undoes_change(undo[done], @items(), changes, done) }
 
     proof batch.run_stays_inside(changes, index, @size())
     proof batch.run_fits_at_the_end(changes, index, @size())
+    change = sorted.at(index)
     start = change.start + distance
     records = @list_in(change.start, change.end)
     undo.push(Change { start, end: start + change.records.size, records })
