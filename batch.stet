@@ -129,6 +129,8 @@ pub spec fn undoes_change<T: Plain>(
 // How much longer a change makes the list, which is negative if it makes it shorter.
 internal fn Change.growth(self) -> Int { @records.size - (@end - @start) }
 
+internal fn Change.is_empty(self) -> Bool { @start == @end and @records.is_empty() }
+
 // A batch whose changes can be read in order of position. It's a trait so that the code for a batch
 // that came in order is built by itself, and pays nothing for those that didn't.
 pub trait Sorted<T: Plain> {

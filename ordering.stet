@@ -45,17 +45,11 @@ pub fn check<T: Plain>(changes: [Change<T>], size: Size) -> Reordered<T> fails W
   claim if fails wrong { is_first_wrong(changes, wrong.index, size) }
 
   outside = changes.find_where(change => not (0 <= change.start <= change.end <= size))
-  order = sort_indexes(List.filled_by(changes.size, index => index), changes)
+  var order = List.filled_by(changes.size, index => index)
+  order.sort_by(index => (changes[index].start, changes[index].end, index))
   index = first_overlapping(changes, order, count: outside else changes.size)
   if index < changes.size { fail WrongChange { index } }
   Reordered { given: changes, order }
-}
-
-// Sorts indexes of changes by start, then by end, and then in the order given.
-pub fn sort_indexes<T: Plain>(take indexes: List<Int>, changes: [Change<T>]) -> List<Int> {
-  var sorted = indexes
-  sorted.sort_by(index => (changes[index].start, changes[index].end, index))
-  sorted
 }
 
 // Finds the first of the first `count` changes that overlaps one given before it, or else returns
@@ -74,4 +68,25 @@ fn first_overlapping<T: Plain>(changes: [Change<T>], order: [Int], count: Size) 
   }
 
   first_wrong
+}
+
+// Takes the undo of the sorted changes, and lists it in the order that they were given.
+pub fn Reordered.in_given_order(self, take undo: List<Change<T>>) -> List<Change<T>> {
+  places = undo_places(undo, @order)
+  var listed = List.filled(undo.size, Change<T> { start: 0, end: 0 })
+  for rank, change in take undo { listed[places[rank]] = change }
+  listed
+}
+
+// Says where each change of a sorted undo is listed, which is normally the index of the change that
+// it undoes. But removals that touch are undone by insertions at one position, and those go in in
+// the order listed. So they share out their indexes in the list's order, or the records would come
+// back in another. An empty change puts nothing back, and keeps its own.
+fn undo_places<T: Plain>(undo: [Change<T>], order: [Int]) -> List<Int> {
+  ranks = List.filled_by(undo.size, rank => rank).filter(rank => not undo[rank].is_empty())
+  var turns = copy ranks
+  turns.sort_by(rank => (undo[rank].start, undo[rank].end, order[rank]))
+  var places = copy order
+  for at, rank in ranks { places[rank] = order[turns[at]] }
+  places
 }
