@@ -1,5 +1,6 @@
 // A batch is a sequence of changes, whose positions all refer to the list as it was before them.
-// This module has what's true of a batch whatever the list is stored in.
+// This module has what's true of a batch that's in order of position, whatever the list is stored
+// in.
 part proofs/batch
 
 // Replaces the records from `start` up to but not including `end`.
@@ -10,30 +11,21 @@ pub data WrongChange { index: Size }
 
 pub WrongChange is Shown {
   fn text(self) -> LogLine {
-    "change {@index} of the batch is outside the list, reversed or out of order"
+    "change {@index} of the batch is outside the list, is reversed or overlaps another"
   }
 }
 
-// Whether a change's range is outside the list, ends before it starts, or starts before the
+// Whether a change's range is inside the list, isn't reversed, and starts no sooner than the
 // previous change ends.
-pub spec fn is_wrong<T: Plain>(changes: [Change<T>], index: Int, size: Int) -> Bool {
+pub spec fn is_in_place<T: Plain>(changes: [Change<T>], index: Int, size: Int) -> Bool {
   require 0 <= index < changes.size
 
   change = changes[index]
-  change.start < 0
-    or change.end > size
-    or change.end < change.start
-    or (index > 0 and change.start < changes[index - 1].end)
+  0 <= change.start <= change.end <= size and (index == 0 or changes[index - 1].end <= change.start)
 }
 
 pub spec fn fits<T: Plain>(changes: [Change<T>], size: Int) -> Bool {
-  size >= 0 and every index in 0..changes.size { not is_wrong(changes, index, size) }
-}
-
-pub spec fn is_first_wrong<T: Plain>(changes: [Change<T>], index: Int, size: Int) -> Bool {
-  0 <= index < changes.size
-    and is_wrong(changes, index, size)
-    and every earlier in 0..index { not is_wrong(changes, earlier, size) }
+  size >= 0 and every index in 0..changes.size { is_in_place(changes, index, size) }
 }
 
 // A batch keeps a run of records before each change, and one after the last. This is where the run
@@ -153,20 +145,18 @@ pub AsGiven<T: Plain> is Sorted<T> {
   fn at(self, index: Int) -> read Change<T> { @given[index] }
 }
 
-// Refuses a batch that doesn't fit a list of `size` records, or else returns it in order.
-// The positions may be any Ints, so they're only compared.
-pub fn check<T: Plain>(changes: [Change<T>], size: Size) -> AsGiven<T> fails WrongChange {
-  claim fails == not fits(changes, size)
-  claim if fails wrong { is_first_wrong(changes, wrong.index, size) }
-  claim if succeeds { identical(result.changes(), changes) }
+// Whether a batch can be made as it stands. The positions may be any Ints, so they're only
+// compared.
+pub fn is_in_order<T: Plain>(changes: [Change<T>], size: Size) -> Bool {
+  claim result == fits(changes, size)
 
   var previous_end = 0
-  for index, change in changes {
-    if not (previous_end <= change.start <= change.end <= size) { fail WrongChange { index } }
+  for change in changes {
+    if not (previous_end <= change.start <= change.end <= size) { return false }
     previous_end = change.end
   }
 
-  AsGiven { given: changes }
+  true
 }
 
 // How long a list of `size` records is after the batch.

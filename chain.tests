@@ -299,7 +299,7 @@ test "changes that are made in turn give what a plain list would" {
   before = numbered(2, size, 1)
   for changes in pairs_of_changes(size, [0, 1, 6]) {
     var chain = copy before
-    _ = chain.apply_in_turn(batch.check(changes, size))
+    _ = chain.apply_in_turn(batch.AsGiven { given: changes })
     expect contents(chain) == plain_result(size, changes)
     expect chain.rings.size <= chain.size.ceil_div(4) + 1
   }
@@ -311,7 +311,7 @@ test "changes that are made in a rebuild give what a plain list would, and copy 
   before = numbered(2, size, 1)
   for changes in pairs_of_changes(size, [0, 3]) {
     var chain = copy before
-    copied = chain.apply_in_rebuild(batch.check(changes, size), bits)
+    copied = chain.apply_in_rebuild(batch.AsGiven { given: changes }, bits)
     expect contents(chain) == plain_result(size, changes)
     expect copied == contents(chain).count(record => record < size)
     expect chain.ring_size() == 1 << bits and chain.rings.size == chain.size.ceil_div(1 << bits)
@@ -324,7 +324,7 @@ test "one pass gives what a plain list would, and copies just the records that i
   for changes in pairs_of_changes(size, [0, 1, 6]) {
     var chain = copy before
     plain = plain_result(size, changes)
-    copies = chain.apply_in_one_pass(batch.check(changes, size), plain.size)
+    copies = chain.apply_in_one_pass(batch.AsGiven { given: changes }, plain.size)
     expect contents(chain) == plain
     expect copies == observed(before, chain)
     expect chain.rings.size <= chain.size.ceil_div(4) + 1
@@ -363,7 +363,7 @@ test "a batch copies what the cheaper way by hand does" {
   for changes in pairs_of_changes(size, [0, 1, 3, 6]) {
     var chain = copy before
     plain = plain_result(size, changes)
-    copies = chain.apply(batch.check(changes, size), plain.size)
+    copies = chain.apply(batch.AsGiven { given: changes }, plain.size)
     expect contents(chain) == plain
 
     var displaced = 0

@@ -1,6 +1,6 @@
 // Puts a batch that came in any order into order of position, and finds its first wrong change.
 
-import ./batch { Change, Sorted, WrongChange }
+import ./batch { Change, Sorted, WrongChange, fits, growth_of, patched }
 
 pub spec fn overlap<T: Plain>(a: Change<T>, b: Change<T>) -> Bool {
   a.start < b.end and b.start < a.end
@@ -26,6 +26,50 @@ pub spec fn is_first_wrong<T: Plain>(changes: [Change<T>], index: Int, size: Int
   0 <= index < changes.size
     and is_wrong(changes, index, size)
     and every earlier in 0..index { not is_wrong(changes, earlier, size) }
+}
+
+// The indexes of a batch's changes, sorted by start, then by end, and then in the order given.
+pub spec fn order_of<T: Plain>(changes: [Change<T>]) -> [Int] {
+  range_list(0, changes.size).sorted_by(index => (changes[index].start, changes[index].end, index))
+}
+
+pub spec fn in_order<T: Plain>(changes: [Change<T>]) -> [Change<T>] {
+  order_of(changes).map(index => changes[index])
+}
+
+// Whether `undo` has a change for each of the batch's, at the same index, with its positions in the
+// new list and the records that it removed. One that crosses another may have other records.
+pub spec fn matches_by_index<T: Plain>(
+  undo: [Change<T>],
+  items: [T],
+  changes: [Change<T>],
+) -> Bool {
+  require is_valid(changes, items.size)
+
+  undo.size == changes.size and every rank, index in order_of(changes) {
+    change = changes[index]
+    undo[index].start == change.start + growth_of(in_order(changes), rank)
+      and undo[index].end == undo[index].start + change.records.size
+      and (identical(undo[index].records, items[change.start..change.end])
+        or any other in 0..changes.size { cross(undo, changes, index, other) })
+  }
+}
+
+// Whether two removals are undone by insertions at one position, and were given out of order.
+pub spec fn cross<T: Plain>(undo: [Change<T>], changes: [Change<T>], a: Int, b: Int) -> Bool {
+  require undo.size == changes.size, 0 <= a < changes.size, 0 <= b < changes.size
+
+  changes[a].start < changes[a].end
+    and changes[b].start < changes[b].end
+    and undo[a].start == undo[a].end == undo[b].start == undo[b].end
+    and (a < b) != (changes[a].start < changes[b].start)
+}
+
+// Whether a list that holds `after` accepts `undo`, and then holds `before`.
+pub spec fn restores<T: Plain>(undo: [Change<T>], after: [T], before: [T]) -> Bool {
+  is_valid(undo, after.size)
+    and fits(in_order(undo), after.size)
+    and identical(patched(after, in_order(undo)), before)
 }
 
 // A batch that didn't come in order. Only its indexes are sorted, since a sorted copy of the

@@ -9,6 +9,28 @@ test "changes are sorted by start, then by end, and then in the order given" {
   expect sorted.size() == 5 and sorted.at(0) == changes[3]
 }
 
+test "changes may touch, be empty and reach both ends of the list" {
+  expect check(removals([(0, 0), (0, 3), (3, 3), (3, 3), (3, 10), (10, 10)]), 10) succeeds
+  expect check(removals([(2, 5), (2, 2)]), 10) succeeds
+  expect check(removals([]), 0) succeeds
+  expect check(removals([(0, 0), (0, 0)]), 0) succeeds
+}
+
+test "the first wrong change is the one that's named" {
+  expect check(removals([(0, 1), (3, 2), (11, 12)]), 10) fails WrongChange { index: 1 }
+  expect check(removals([(2, 5), (4, 4)]), 10) fails WrongChange { index: 1 }
+  expect check(removals([(11, 11)]), 10) fails WrongChange { index: 0 }
+  expect "{WrongChange { index: 2 }}"
+    == "change 2 of the batch is outside the list, is reversed or overlaps another"
+}
+
+test "a position at either end of the Ints is refused without a panic" {
+  extreme = each(Int.min_value(), Int.max_value())
+  other = each(Int.min_value(), 0, 10, Int.max_value())
+  expect check(removals([(extreme, other)]), 10) fails WrongChange { index: 0 }
+  expect check(removals([(0, 0), (other, extreme)]), 10) fails WrongChange { index: 1 }
+}
+
 test "the first wrong change needn't be the first in the list, nor next to the one it overlaps" {
   expect check(removals([(6, 9), (0, 2), (8, 10), (1, 3)]), 10) fails WrongChange { index: 2 }
   expect check(removals([(0, 9), (7, 8), (3, 4), (1, 2)]), 10) fails WrongChange { index: 1 }

@@ -1,5 +1,6 @@
 // This file is only here for its proofs, so the package's users can't import it.
 import ./batch
+import ./ordering { in_order, is_valid }
 import ./ringlist { Change, RingList }
 import ./sizing
 
@@ -96,20 +97,19 @@ pub fn read_range(list: RingList<Int>, start: Int, end: Int) -> List<Int> {
 
 // A batch's undo is never refused, and brings back exactly what was there.
 pub fn apply_and_undo(edit list: RingList<Int>, changes: [Change<Int>]) {
-  claim fails == not batch.fits(changes, (old list).size())
+  claim fails == not is_valid(changes, (old list).size())
   claim list.items() == (old list).items()
 
   undo = list.apply_with_undo(changes).undo
-  proof batch.undo_restores(undo, (old list).items(), changes)
   list.apply(undo)
 }
 
 // Applies a batch and its undo by turns, and counts the calls that rebuilt the list.
 pub fn alternate_batch(edit list: RingList<Int>, changes: [Change<Int>], turns: Size) -> Int {
   spec first = (old list).size()
-  spec second = first + batch.growth_of(changes, changes.size)
+  spec second = first + batch.growth_of(in_order(changes), changes.size)
   spec is_near = max(first, second) <= 2 * min(first, second)
-  claim fails == (turns > 0 and not batch.fits(changes, first))
+  claim fails == (turns > 0 and not is_valid(changes, first))
   claim if succeeds and is_near { result <= 1 }
 
   var next = changes.list(), rebuilds = 0
@@ -117,11 +117,13 @@ pub fn alternate_batch(edit list: RingList<Int>, changes: [Change<Int>], turns: 
     invariant if turn == 0 {
       identical(next, changes) and list.size() == first
     } else {
-      batch.fits(changes, first) and batch.fits(next, list.size())
+      is_valid(changes, first) and is_valid(next, list.size())
     }
 
-    invariant (list.size() == first and list.size() + batch.growth_of(next, next.size) == second)
-      or (list.size() == second and list.size() + batch.growth_of(next, next.size) == first)
+    invariant (list.size() == first
+        and list.size() + batch.growth_of(in_order(next), next.size) == second)
+      or (list.size() == second
+        and list.size() + batch.growth_of(in_order(next), next.size) == first)
     invariant rebuilds >= 0
       and if is_near and rebuilds > 0 {
         rebuilds == 1
@@ -129,10 +131,8 @@ pub fn alternate_batch(edit list: RingList<Int>, changes: [Change<Int>], turns: 
           and sizing.suits(list.ring_size(), second)
       }
 
-    spec before = list.items()
     ring_size = list.ring_size()
     applied = list.apply_with_undo(next)
-    proof batch.undo_restores(applied.undo, before, next)
     if applied.moved.rebuilt != 0 or list.ring_size() != ring_size { rebuilds += 1 }
     next = applied.undo
   }

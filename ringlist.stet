@@ -7,11 +7,12 @@
 
 pub module
 
-import ./batch { Sorted, fits, growth_of, is_first_wrong, is_undo, patched, undoes_change }
+import ./batch { AsGiven, Sorted, fits, growth_of, is_undo, patched, undoes_change }
 import ./chain {
   Chain, Copies, copies_by_hand, range_copies, is_passed_on, is_shorter_side, max_size, most_passed,
   moved_only_those, single_copies,
 }
+import ./ordering { in_order, is_first_wrong, is_valid, matches_by_index, restores }
 import ./sizing
 
 pub type RingList<T: Plain> { chain: Chain<T>, pub readonly record_bytes: Size }
@@ -191,39 +192,58 @@ pub fn RingList.remove_range(edit self, start: Int, end: Int) -> ignorable Moved
   @report(copies, rebuilt)
 }
 
-// Makes a batch of changes, whose positions all refer to the list as it is now. A change is wrong
-// if its range is outside the list, ends before it starts, or starts before the previous one ends.
-// The call then fails, and changes nothing.
+// Makes a batch of changes, in any order, whose positions all refer to the list as it is now.
+// Insertions at one position go in in the order given. A change is wrong if its range is outside
+// the list, ends before it starts, or overlaps that of one given before it. The call then fails,
+// and changes nothing.
 pub fn RingList.apply(edit self, changes: [Change<T>]) -> ignorable Moved fails WrongChange {
   spec before = (old self).items()
   claim never panics except [batch.list_is_too_long]
   claim terminates
-  claim fails == not fits(changes, before.size)
+  claim fails == not is_valid(changes, before.size)
   claim if fails wrong { is_first_wrong(changes, wrong.index, before.size) }
   claim if fails { identical(self, old self) }
-  claim if succeeds { identical(@items(), patched(before, changes)) }
-  claim if succeeds { is_batch_edit(old self, self, changes, result) }
+  claim if succeeds { identical(@items(), patched(before, in_order(changes))) }
+  claim if succeeds { is_batch_edit(old self, self, in_order(changes), result) }
 
-  sorted = batch.check(changes, @size())
+  if batch.is_in_order(changes, @size()) {
+    given = AsGiven { given: changes }
+    return @apply_checked(given, given.size_after(@size()))
+  }
+
+  sorted = ordering.check(changes, @size())
   @apply_checked(sorted, sorted.size_after(@size()))
 }
 
 // Like `apply`, and also returns the batch that undoes this one. That has a change for each of
-// these, in order, with its positions in the new list and the records that it removed.
+// these, at the same index, with its positions in the new list and the records that it removed. But
+// where touching removals are undone at one position, the records are listed in the list's order,
+// so that they go back as they were.
 pub fn RingList.apply_with_undo(edit self, changes: [Change<T>]) -> Applied<T> fails WrongChange {
   spec before = (old self).items()
   claim never panics except [batch.list_is_too_long]
   claim terminates
-  claim fails == not fits(changes, before.size)
+  claim fails == not is_valid(changes, before.size)
   claim if fails wrong { is_first_wrong(changes, wrong.index, before.size) }
   claim if fails { identical(self, old self) }
-  claim if succeeds { identical(@items(), patched(before, changes)) }
-  claim if succeeds { is_batch_edit(old self, self, changes, result.moved) }
-  claim if succeeds { is_undo(result.undo, before, changes) }
+  claim if succeeds { identical(@items(), patched(before, in_order(changes))) }
+  claim if succeeds {
+    is_batch_edit(old self, self, in_order(changes), result.moved)
+  }
 
-  sorted = batch.check(changes, @size())
+  claim if succeeds { matches_by_index(result.undo, before, changes) }
+  claim if succeeds { restores(result.undo, @items(), before) }
+
+  if batch.is_in_order(changes, @size()) {
+    given = AsGiven { given: changes }
+    size = given.size_after(@size())
+    undo = @undo_for(given)
+    return Applied { undo, moved: @apply_checked(given, size) }
+  }
+
+  sorted = ordering.check(changes, @size())
   size = sorted.size_after(@size())
-  undo = @undo_for(sorted)
+  undo = sorted.in_given_order(@undo_for(sorted))
   Applied { undo, moved: @apply_checked(sorted, size) }
 }
 

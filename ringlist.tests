@@ -1,3 +1,5 @@
+import random
+
 fn numbers(start: Int, end: Int) -> List<Int> { List.filled_by(end - start, i => start + i) }
 
 fn numbered(size: Size) -> RingList<Int> {
@@ -272,10 +274,13 @@ test "a batch's positions refer to the list before it, and its insertions keep t
 test "a wrong batch is refused at its first wrong change, and changes nothing" {
   (ranges, index) = each<(List<(Int, Int)>, Int)>(
     ([(0, 1), (4, 6), (5, 7)], 2),
-    ([(5, 6), (2, 3)], 1),
     ([(0, 1), (9, 11)], 1),
     ([(-1, 0)], 0),
     ([(4, 3)], 0),
+    ([(6, 9), (0, 2), (8, 10), (1, 3)], 2),
+    ([(2, 3), (7, 8), (2, 3)], 2),
+    ([(7, 8), (9, 11), (-1, 0)], 1),
+    ([(2, 3), (5, 6), (0, 9), (4, 3)], 2),
   )
 
   changes = ranges.map(((start, end)) => change(start, end, []))
@@ -489,4 +494,74 @@ test "any positions are either applied or refused, without a panic" (changes: Li
     expect list.apply(changes[..wrong.index + 1]) fails WrongChange { index: wrong.index }
     expect list.apply(changes[..wrong.index]) succeeds
   }
+}
+
+test "changes may come in any order, and the undo lists them in the same one" {
+  (changes, contents, undo) = each<(List<Change<Int>>, List<Int>, List<Change<Int>>)>(
+    (
+      [change(8, 10, []), change(3, 3, [101, 102]), change(1, 3, [100]), change(3, 3, [103])],
+      [0, 100, 101, 102, 103, 3, 4, 5, 6, 7],
+      [change(10, 10, [8, 9]), change(2, 4, []), change(1, 2, [1, 2]), change(4, 5, [])],
+    ),
+    (
+      [change(5, 6, []), change(2, 3, [])],
+      [0, 1, 3, 4, 6, 7, 8, 9],
+      [change(4, 4, [5]), change(2, 2, [2])],
+    ),
+    (
+      [change(6, 6, [300]), change(4, 6, [200]), change(4, 4, [100]), change(4, 4, [101])],
+      [0, 1, 2, 3, 100, 101, 200, 300, 6, 7, 8, 9],
+      [change(7, 8, []), change(6, 7, [4, 5]), change(4, 5, []), change(5, 6, [])],
+    ),
+  )
+
+  var list = extended(10)
+  expect list.apply_with_undo(changes).undo == undo and list.list() == contents
+  list.apply(undo)
+  expect list.list() == numbers(0, 10)
+  list.apply(changes)
+  expect list.list() == contents
+}
+
+test "touching removals that were given last first are put back as they were" {
+  var list = extended(10)
+  undo = list.apply_with_undo([change(3, 4, []), change(2, 3, [])]).undo
+  expect undo == [change(2, 2, [2]), change(2, 2, [3])]
+  list.apply(undo)
+  expect list.list() == numbers(0, 10)
+}
+
+test "an insertion can't be inside a range that's given after it" {
+  var list = extended(10)
+  expect list.apply([change(5, 5, [1]), change(4, 6, [])]) fails WrongChange { index: 1 }
+  expect list.list() == numbers(0, 10)
+}
+
+test "a few changes to a long list report the same out of order" {
+  var list = extended(1_000_000)
+  moved = list.apply([
+    change(900_000, 900_001, []),
+    change(1000, 1000, [1]),
+    change(500_000, 500_000, [2]),
+  ])
+  expect list.size() == 1_000_001 and list.get(1000) == 1 and list.get(500_001) == 2
+  expect moved == Moved { shifted: 19_256, passed: 3128 }
+}
+
+fn every_tenth_last_first() -> List<Change<Int>> {
+  List.filled_by(100_000, i => change(999_990 - 10 * i, 999_991 - 10 * i, []))
+}
+
+test "removing every tenth record gives the same last first or shuffled" {
+  var list = extended(1_000_000), changes = every_tenth_last_first(), rng = random.new(17)
+  if each(false, true) { rng.shuffle(edit changes) }
+  expect list.apply(changes) == Moved { shifted: 147_424, passed: 7_052_576 }
+  expect list.list() == numbers(0, 1_000_000).filter(n => n % 10 != 0)
+}
+
+test "a long batch is refused at an overlap that's given last" {
+  var list = extended(1_000_000)
+  changes = every_tenth_last_first() + [change(499_995, 500_001, [])]
+  expect list.apply(changes) fails WrongChange { index: 100_000 }
+  expect list.list() == numbers(0, 1_000_000)
 }

@@ -27,7 +27,7 @@ pub proof fn undo_restores<T: Plain>(undo: [Change<T>], items: [T], changes: [Ch
   spec after = patched(items, changes)
   claim fits(undo, after.size) and identical(patched(after, undo), items)
 
-  prove every index in 0..undo.size { not is_wrong(undo, index, after.size) } by {
+  prove every index in 0..undo.size { is_in_place(undo, index, after.size) } by {
     prove patched_from(items, changes, index).size >= changes[index].records.size
   }
 
