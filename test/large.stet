@@ -57,9 +57,16 @@ fn Lists.pick_batch(edit self) -> List<Change<Int>> {
   changes
 }
 
-// Applies a batch, and then its undo.
+// Changes that start at one position stay together, since the order of insertions there matters.
+fn Lists.shuffle(edit self, edit changes: List<Change<Int>>) {
+  var groups = changes.chunks_by(change => change.start).map(group => group.list())
+  @rng.shuffle(edit groups)
+  changes = groups.flatten()
+}
+
+// Applies a batch, and then its undo. Half of the batches are given in another order.
 fn Lists.patch_and_undo(edit self) {
-  changes = @pick_batch()
+  var changes = @pick_batch()
   before = replace(edit @plain, [])
   var kept_start = 0, displaced = 0
   for change in changes + [Change { start: before.size, end: before.size }] {
@@ -69,6 +76,7 @@ fn Lists.patch_and_undo(edit self) {
     kept_start = change.end
   }
 
+  if @rng.below(2) == 0 { @shuffle(edit changes) }
   most_rebuilt = min(before.size, @plain.size)
   applied = @rings.apply_with_undo(changes)
   @check_contents()
