@@ -1,5 +1,6 @@
-// Times batches against the same changes made by separate calls. The argument is the number of
-// records.
+// Times batches against the same changes made by separate calls, and then in other orders. The
+// argument is the number of records.
+import random
 import ringlist { Change, RingList }
 
 type Batch = List<Change<Int>>
@@ -54,6 +55,27 @@ fn compare(name: Str, size: Size, changes: Batch) {
     time_batch(size, changes, apply_by_hand),
   ]
 
+  print_row(name, times)
+}
+
+// Also times a refusal at the very last change, and one sort of the changes for comparison.
+fn compare_order(name: Str, size: Size, changes: Batch) {
+  wrong = changes + [changes[0]]
+  times = [
+    time_batch(size, changes, (edit list, batch) => { list.apply(batch) }),
+    time_batch(size, changes, (edit list, batch) => { _ = list.apply_with_undo(batch) }),
+    time_batch(size, changes, (edit list, _) => {
+      _ = list.apply(wrong) catch _ {}
+    }),
+    time_batch(size, changes, (edit _list, _) => {
+      _ = changes.sorted_by(change => (change.start, change.end))
+    }),
+  ]
+
+  print_row(name, times)
+}
+
+fn print_row(name: Str, times: [F64]) {
   Console.print("{name.pad_end(36)}{times.map(time => time.to_fixed(1).pad_start(12)).join("")}")
 }
 
@@ -79,6 +101,14 @@ fn main() -> u8 {
     }
 
     compare("10,000 of one record, near the front", size, removals(10_000, 1, 50_000))
+
+    Console.print("In other orders, in µs: apply, with undo, refused, one sort")
+    var changes = removals(100_000, 1, size), rng = random.new(2027)
+    compare_order("100,000 of one record, in order", size, changes)
+    changes.reverse()
+    compare_order("100,000 of one record, last first", size, changes)
+    rng.shuffle(edit changes)
+    compare_order("100,000 of one record, shuffled", size, changes)
     return 0
   }
 
