@@ -12,7 +12,7 @@ import ./chain {
   Chain, Copies, copies_by_hand, range_copies, is_passed_on, is_shorter_side, max_size, most_passed,
   moved_only_those, single_copies,
 }
-import ./ordering { in_order, is_first_wrong, is_valid, matches_by_index, restores }
+import ./ordering { Reordered, in_order, is_first_wrong, is_valid, matches_by_index, restores }
 import ./sizing
 
 pub type RingList<T: Plain> { chain: Chain<T>, pub readonly record_bytes: Size }
@@ -207,6 +207,7 @@ pub fn RingList.apply(edit self, changes: [Change<T>]) -> ignorable Moved fails 
   claim if succeeds { is_batch_edit(old self, self, in_order(changes), result) }
 
   if batch.is_in_order(changes, @size()) {
+    proof ordering.needs_no_sorting(changes, @size())
     given = AsGiven { given: changes }
     return @apply_checked(given, given.size_after(@size()))
   }
@@ -235,15 +236,17 @@ pub fn RingList.apply_with_undo(edit self, changes: [Change<T>]) -> Applied<T> f
   claim if succeeds { restores(result.undo, @items(), before) }
 
   if batch.is_in_order(changes, @size()) {
+    proof ordering.needs_no_sorting(changes, @size())
     given = AsGiven { given: changes }
     size = given.size_after(@size())
     undo = @undo_for(given)
+    proof ordering.undo_in_order_is_right(undo, before, changes)
     return Applied { undo, moved: @apply_checked(given, size) }
   }
 
   sorted = ordering.check(changes, @size())
   size = sorted.size_after(@size())
-  undo = sorted.in_given_order(@undo_for(sorted))
+  undo = @undo_in_given_order(sorted)
   Applied { undo, moved: @apply_checked(sorted, size) }
 }
 
@@ -259,7 +262,22 @@ fn RingList.apply_checked(edit self, sorted: any Sorted<T>, size: Size) -> Moved
   @report(Copies {}, rebuilt)
 }
 
-// Makes the undo for a batch that's about to be applied.
+fn RingList.undo_in_given_order(self, sorted: Reordered<T>) -> List<Change<T>> {
+  spec changes = sorted.changes()
+  proved require is_valid(sorted.given, @size()) and fits(changes, @size())
+  proved require @size() + growth_of(changes, changes.size) <= max_size
+  claim matches_by_index(result, @items(), sorted.given)
+  claim restores(result, patched(@items(), changes), @items())
+
+  undo = @undo_for(sorted)
+  spec sorted_undo = undo
+  proof ordering.undo_is_apart(sorted_undo, @items(), changes)
+  listed = sorted.in_given_order(undo)
+  proof ordering.listed_undo_is_right(listed, sorted_undo, @items(), sorted.given)
+  listed
+}
+
+// Makes the undo for a batch that's about to be applied, in order of position.
 fn RingList.undo_for(self, sorted: any Sorted<T>) -> List<Change<T>> {
   spec changes = sorted.changes()
   proved require fits(changes, @size()) and @size() + growth_of(changes, changes.size) <= max_size

@@ -1,0 +1,197 @@
+// Definitions and lemmas about the order of a batch's changes.
+part of ordering
+
+// Indexes that are all in range and all different, and so have every one.
+proof fn has_every_index(order: [Int]) {
+  require is_arrangement(order, order.size)
+  claim every index in 0..order.size { order.has(index) }
+
+  pigeonhole_in_range(order, index => index, 0, order.size)
+}
+
+// Only one order is ascending.
+proof fn is_the_order<T: Plain>(order: [Int], changes: [Change<T>]) {
+  require is_arrangement(order, changes.size), is_ascending(order, changes)
+  claim order == order_of(changes)
+
+  has_every_index(order)
+  has_every_index(order_of(changes))
+  prove every index in order { order_of(changes).has(index) }
+  prove every index in order_of(changes) { order.has(index) }
+  same_members_sorted(order, order_of(changes), (a, b) => goes_before(changes, a, b))
+}
+
+proof fn stay_apart<T: Plain>(changes: [Change<T>], size: Int, earlier: Int, later: Int) {
+  require fits(changes, size), 0 <= earlier < later < changes.size
+  claim changes[earlier].end <= changes[later].start
+  decreases later
+
+  if earlier < later - 1 { stay_apart(changes, size, earlier, later - 1) }
+}
+
+pub spec fn are_apart<T: Plain>(changes: [Change<T>]) -> Bool {
+  (every change in changes { change.start <= change.end }) and every later in 0..changes.size {
+    every earlier in 0..later { changes[earlier].end <= changes[later].start }
+  }
+}
+
+pub proof fn all_stay_apart<T: Plain>(changes: [Change<T>], size: Int) {
+  require fits(changes, size)
+  claim are_apart(changes)
+
+  prove every later in 0..changes.size {
+    every earlier in 0..later { changes[earlier].end <= changes[later].start }
+  } by {
+    stay_apart(changes, size, earlier, later)
+  }
+}
+
+// A batch that came in order has no wrong change, and sorting leaves it as it is.
+pub proof fn needs_no_sorting<T: Plain>(changes: [Change<T>], size: Int) {
+  require fits(changes, size)
+  claim is_valid(changes, size) and order_of(changes) == range_list(0, changes.size)
+  claim identical(in_order(changes), changes)
+
+  all_stay_apart(changes, size)
+  is_the_order(range_list(0, changes.size), changes)
+}
+
+// Once it's sorted, each change of a valid batch starts no sooner than the previous one ends.
+pub proof fn fits_in_order<T: Plain>(changes: [Change<T>], size: Int) {
+  require is_valid(changes, size)
+  claim fits(in_order(changes), size)
+
+  spec order = order_of(changes)
+  prove every rank in 0..changes.size { batch.is_in_place(in_order(changes), rank, size) } by {
+    prove not is_wrong(changes, order[rank], size)
+    if rank > 0 {
+      prove not is_wrong(changes, order[rank - 1], size)
+      prove goes_before(changes, order[rank - 1], order[rank])
+      prove not overlap(changes[order[rank - 1]], changes[order[rank]])
+    }
+  }
+}
+
+// Whether each kept change among the first `count` in `order` ends before the later ones start.
+// Those from `first_wrong` on aren't kept, and `last` may reach one that hasn't been met yet.
+spec fn is_swept<T: Plain>(
+  changes: [Change<T>],
+  order: [Int],
+  count: Int,
+  first_wrong: Int,
+  last: Int?,
+) -> Bool {
+  require is_arrangement(order, changes.size), 0 <= count <= order.size
+
+  every earlier in 0..count {
+    every later in earlier + 1..order.size {
+      changes[order[earlier]].end <= changes[order[later]].start
+        or max(order[earlier], order[later]) >= first_wrong
+        or (last == order[earlier] and later >= count)
+    }
+  }
+}
+
+// Whether `sorted` has the changes at the indexes in `order`, and those that aren't empty are in
+// ascending order.
+spec fn is_sorted_but_for_empties<T: Plain>(
+  sorted: [Change<T>],
+  changes: [Change<T>],
+  order: [Int],
+) -> Bool {
+  is_arrangement(order, changes.size)
+    and sorted.size == changes.size
+    and (every rank in 0..sorted.size { identical(sorted[rank], changes[order[rank]]) })
+    and every later in 0..sorted.size {
+      every earlier in 0..later {
+        sorted[earlier].is_empty()
+          or sorted[later].is_empty()
+          or goes_before(changes, order[earlier], order[later])
+      }
+    }
+}
+
+// It makes no difference where a batch's empty changes are sorted to.
+proof fn empties_may_go_anywhere<T: Plain>(
+  items: [T],
+  sorted: [Change<T>],
+  changes: [Change<T>],
+  order: [Int],
+) {
+  require fits(sorted, items.size), is_sorted_but_for_empties(sorted, changes, order)
+  claim restores(changes, items, patched(items, sorted))
+
+  has_every_index(order)
+  all_stay_apart(sorted, items.size)
+  prove every index in 0..changes.size { not is_wrong(changes, index, items.size) } by {
+    prove every earlier in 0..index { not overlap(changes[earlier], changes[index]) } by {
+      prove order.has(earlier) and order.has(index)
+    }
+  }
+
+  fits_in_order(changes, items.size)
+  same_from(items, changes, sorted, order, in_order(changes), order_of(changes), 0, 0, 0)
+}
+
+// Whether the first `done` changes in the order `a` go before those from `next` on in the order
+// `b`, apart from empty ones.
+spec fn all_go_before<T: Plain>(
+  changes: [Change<T>],
+  a: [Int],
+  done: Int,
+  b: [Int],
+  next: Int,
+) -> Bool {
+  require is_arrangement(a, changes.size),
+    is_arrangement(b, changes.size),
+    0 <= done <= a.size,
+    0 <= next
+
+  every earlier in 0..done {
+    every later in next..b.size {
+      changes[a[earlier]].is_empty()
+        or changes[b[later]].is_empty()
+        or goes_before(changes, a[earlier], b[later])
+    }
+  }
+}
+
+// Two such orders of a batch give the same records from `position` on, once they've reached the
+// changes `i` and `j`. Each skips its empty changes, and they meet the others together.
+proof fn same_from<T: Plain>(
+  items: [T],
+  changes: [Change<T>],
+  a: [Change<T>],
+  a_order: [Int],
+  b: [Change<T>],
+  b_order: [Int],
+  i: Int,
+  j: Int,
+  position: Int,
+) {
+  require fits(a, items.size), is_sorted_but_for_empties(a, changes, a_order), 0 <= i <= a.size
+  require fits(b, items.size), is_sorted_but_for_empties(b, changes, b_order), 0 <= j <= b.size
+  require 0 <= position <= min(run_end(a, i, items.size), run_end(b, j, items.size))
+  require all_go_before(changes, a_order, i, b_order, j),
+    all_go_before(changes, b_order, j, a_order, i)
+  claim identical(
+    items[position..run_end(a, i, items.size)] + patched_from(items, a, i),
+    items[position..run_end(b, j, items.size)] + patched_from(items, b, j),
+  )
+  decreases 2 * changes.size - i - j
+
+  if i < a.size and a[i].is_empty() {
+    same_from(items, changes, a, a_order, b, b_order, i + 1, j, position)
+  } else if j < b.size and b[j].is_empty() {
+    same_from(items, changes, a, a_order, b, b_order, i, j + 1, position)
+  } else if i < a.size or j < b.size {
+    prove i < a.size and j < b.size and a_order[i] == b_order[j] by {
+      has_every_index(a_order)
+      has_every_index(b_order)
+      prove if i < a.size { b_order.has(a_order[i]) }
+      prove if j < b.size { a_order.has(b_order[j]) }
+    }
+
+    same_from(items, changes, a, a_order, b, b_order, i + 1, j + 1, a[i].end)
+  }
+}
