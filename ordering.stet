@@ -86,6 +86,23 @@ pub spec fn is_arrangement(order: [Int], count: Int) -> Bool {
     and order.all_distinct(index => index)
 }
 
+// Whether `shuffled` has the changes at the indexes in `sources`, which is each of them once, and
+// keeps the order of the insertions at each position.
+pub spec fn is_shuffle<T: Plain>(
+  shuffled: [Change<T>],
+  changes: [Change<T>],
+  sources: [Int],
+) -> Bool {
+  is_arrangement(sources, changes.size)
+    and shuffled.size == changes.size
+    and (every index, change in shuffled { identical(change, changes[sources[index]]) })
+    and every later, b in shuffled {
+      every earlier, a in shuffled[..later] {
+        if a.start == a.end == b.start == b.end { sources[earlier] < sources[later] }
+      }
+    }
+}
+
 // Whether `undo` has a change for each of the batch's, at the same index, with its positions in the
 // new list and the records that it removed. One that crosses another may have other records.
 pub spec fn matches_by_index<T: Plain>(

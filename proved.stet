@@ -1,7 +1,7 @@
 // This file is only here for its proofs, so the package's users can't import it.
 import ./batch
-import ./ordering { in_order, is_valid }
-import ./ringlist { Change, RingList }
+import ./ordering { in_order, is_shuffle, is_valid }
+import ./ringlist { Change, Moved, RingList }
 import ./sizing
 
 // Inserts and removes a record in turn, at any positions, and counts the edits that rebuilt the
@@ -102,6 +102,28 @@ pub fn apply_and_undo(edit list: RingList<Int>, changes: [Change<Int>]) {
 
   undo = list.apply_with_undo(changes).undo
   list.apply(undo)
+}
+
+// Gives two equal lists the same changes in different orders. If one accepts them, so does the
+// other, and they then hold the same records. Both rebuild or neither does, and they report the
+// same sum of `shifted` and `passed`.
+pub fn apply_in_two_orders(
+  edit a: RingList<Int>,
+  edit b: RingList<Int>,
+  changes: [Change<Int>],
+  shuffled: [Change<Int>],
+  sources: [Int],
+) -> (Moved?, Moved?) {
+  proved require identical(a, b) and is_shuffle(shuffled, changes, sources)
+  claim (result.0 is none) == (result.1 is none) and a.items() == b.items()
+  claim (a.ring_size() == (old a).ring_size()) == (b.ring_size() == (old b).ring_size())
+  claim if result is (some(first), some(second)) {
+    min(first.shifted + first.passed, Int.max_value())
+      == min(second.shifted + second.passed, Int.max_value())
+  }
+
+  proof ordering.shuffle_is_ignored(shuffled, changes, sources, a.size())
+  (a.apply(changes) catch _ { none }, b.apply(shuffled) catch _ { none })
 }
 
 // Applies a batch and its undo by turns, and counts the calls that rebuilt the list.

@@ -72,6 +72,44 @@ pub proof fn fits_in_order<T: Plain>(changes: [Change<T>], size: Int) {
   }
 }
 
+// A shuffled batch is valid just when the original is, and is then sorted into the same one.
+pub proof fn shuffle_is_ignored<T: Plain>(
+  shuffled: [Change<T>],
+  changes: [Change<T>],
+  sources: [Int],
+  size: Int,
+) {
+  require is_shuffle(shuffled, changes, sources)
+  claim is_valid(shuffled, size) == is_valid(changes, size)
+  claim if is_valid(changes, size) { identical(in_order(shuffled), in_order(changes)) }
+
+  has_every_index(sources)
+  if is_valid(changes, size) {
+    fits_in_order(changes, size)
+    none_overlap(changes, size)
+    prove is_valid(shuffled, size)
+  }
+
+  if is_valid(shuffled, size) {
+    none_overlap(shuffled, size)
+    prove every index in 0..changes.size { not is_wrong(changes, index, size) } by {
+      prove every earlier in 0..index { not overlap(changes[earlier], changes[index]) } by {
+        prove sources.has(earlier) and sources.has(index)
+      }
+    }
+
+    is_the_order(order_of(shuffled).map(index => sources[index]), changes)
+  }
+}
+
+proof fn none_overlap<T: Plain>(changes: [Change<T>], size: Int) {
+  require is_valid(changes, size)
+  claim every change in changes { 0 <= change.start <= change.end <= size }
+  claim every i, a in changes {
+    every j, b in changes { i == j or not overlap(a, b) }
+  }
+}
+
 // Whether each kept change among the first `count` in `order` ends before the later ones start.
 // Those from `first_wrong` on aren't kept, and `last` may reach one that hasn't been met yet.
 spec fn is_swept<T: Plain>(
