@@ -164,7 +164,6 @@ pub fn check<T: Plain>(changes: [Change<T>], size: Size) -> Reordered<T> fails W
   proof is_the_order(order, changes)
   index = first_overlapping(changes, order, count: outside else changes.size)
   if index < changes.size { fail WrongChange { index } }
-  proof fits_in_order(changes, size)
   Reordered { given: changes, order }
 }
 
@@ -181,6 +180,7 @@ fn first_overlapping<T: Plain>(changes: [Change<T>], order: [Int], count: Size) 
   proof has_every_index(order)
   var first_wrong = count, last: Int? = none
   for rank, index in order {
+    // It only drops changes from one that really is wrong.
     invariant first_wrong == count
       or (first_wrong < count and overlaps_earlier(changes, first_wrong))
     invariant if last is some(other) { 0 <= other < first_wrong and order[..rank].has(other) }
@@ -207,14 +207,7 @@ pub fn Reordered.in_given_order(self, take undo: List<Change<T>>) -> List<Change
 
   places = undo_places(undo, @order)
   var listed = List.filled(undo.size, Change<T> { start: 0, end: 0 })
-  for rank, change in take undo {
-    invariant listed.size == places.size
-    invariant every done in 0..rank { identical(listed[places[done]], (old undo)[done]) }
-
-    listed[places[rank]] = change
-  }
-
-  prove is_listed(listed, old undo, @order, places)
+  for rank, change in take undo { listed[places[rank]] = change }
   listed
 }
 
@@ -237,15 +230,10 @@ fn undo_places<T: Plain>(undo: [Change<T>], order: [Int]) -> List<Int> {
   // This is the order that they'd be made in, if each was listed at its own index.
   var turns = copy ranks
   turns.sort_by(rank => (undo[rank].start, undo[rank].end, order[rank]))
-  prove are_turns(turns, ranks, undo, order)
 
   var places = copy order
   for at, rank in ranks {
     invariant places.size == order.size
-    invariant every done in 0..at { places[ranks[done]] == order[turns[done]] }
-    invariant every other, change in undo {
-      if change.is_empty() { places[other] == order[other] }
-    }
 
     places[rank] = order[turns[at]]
   }

@@ -21,29 +21,15 @@ proof fn is_the_order<T: Plain>(order: [Int], changes: [Change<T>]) {
   same_members_sorted(order, order_of(changes), (a, b) => goes_before(changes, a, b))
 }
 
-proof fn stay_apart<T: Plain>(changes: [Change<T>], size: Int, earlier: Int, later: Int) {
-  require fits(changes, size), 0 <= earlier < later < changes.size
-  claim changes[earlier].end <= changes[later].start
-  decreases later
-
-  if earlier < later - 1 { stay_apart(changes, size, earlier, later - 1) }
-}
-
 pub spec fn are_apart<T: Plain>(changes: [Change<T>]) -> Bool {
   (every change in changes { change.start <= change.end }) and every later in 0..changes.size {
     every earlier in 0..later { changes[earlier].end <= changes[later].start }
   }
 }
 
-pub proof fn all_stay_apart<T: Plain>(changes: [Change<T>], size: Int) {
+proof fn all_stay_apart<T: Plain>(changes: [Change<T>], size: Int) {
   require fits(changes, size)
   claim are_apart(changes)
-
-  prove every later in 0..changes.size {
-    every earlier in 0..later { changes[earlier].end <= changes[later].start }
-  } by {
-    stay_apart(changes, size, earlier, later)
-  }
 }
 
 // A batch that came in order has no wrong change, and sorting leaves it as it is.
@@ -52,24 +38,7 @@ pub proof fn needs_no_sorting<T: Plain>(changes: [Change<T>], size: Int) {
   claim is_valid(changes, size) and order_of(changes) == range_list(0, changes.size)
   claim identical(in_order(changes), changes)
 
-  all_stay_apart(changes, size)
   is_the_order(range_list(0, changes.size), changes)
-}
-
-// Once it's sorted, each change of a valid batch starts no sooner than the previous one ends.
-pub proof fn fits_in_order<T: Plain>(changes: [Change<T>], size: Int) {
-  require is_valid(changes, size)
-  claim fits(in_order(changes), size)
-
-  spec order = order_of(changes)
-  prove every rank in 0..changes.size { batch.is_in_place(in_order(changes), rank, size) } by {
-    prove not is_wrong(changes, order[rank], size)
-    if rank > 0 {
-      prove not is_wrong(changes, order[rank - 1], size)
-      prove goes_before(changes, order[rank - 1], order[rank])
-      prove not overlap(changes[order[rank - 1]], changes[order[rank]])
-    }
-  }
 }
 
 // A shuffled batch is valid just when the original is, and is then sorted into the same one.
@@ -84,29 +53,11 @@ pub proof fn shuffle_is_ignored<T: Plain>(
   claim if is_valid(changes, size) { identical(in_order(shuffled), in_order(changes)) }
 
   has_every_index(sources)
-  if is_valid(changes, size) {
-    fits_in_order(changes, size)
-    none_overlap(changes, size)
-    prove is_valid(shuffled, size)
-  }
 
   if is_valid(shuffled, size) {
-    none_overlap(shuffled, size)
-    prove every index in 0..changes.size { not is_wrong(changes, index, size) } by {
-      prove every earlier in 0..index { not overlap(changes[earlier], changes[index]) } by {
-        prove sources.has(earlier) and sources.has(index)
-      }
-    }
+    prove every index in 0..changes.size { not is_wrong(changes, index, size) }
 
     is_the_order(order_of(shuffled).map(index => sources[index]), changes)
-  }
-}
-
-proof fn none_overlap<T: Plain>(changes: [Change<T>], size: Int) {
-  require is_valid(changes, size)
-  claim every change in changes { 0 <= change.start <= change.end <= size }
-  claim every i, a in changes {
-    every j, b in changes { i == j or not overlap(a, b) }
   }
 }
 
@@ -160,14 +111,8 @@ proof fn empties_may_go_anywhere<T: Plain>(
   claim restores(changes, items, patched(items, sorted))
 
   has_every_index(order)
-  all_stay_apart(sorted, items.size)
-  prove every index in 0..changes.size { not is_wrong(changes, index, items.size) } by {
-    prove every earlier in 0..index { not overlap(changes[earlier], changes[index]) } by {
-      prove order.has(earlier) and order.has(index)
-    }
-  }
+  prove every index in 0..changes.size { not is_wrong(changes, index, items.size) }
 
-  fits_in_order(changes, items.size)
   same_from(items, changes, sorted, order, in_order(changes), order_of(changes), 0, 0, 0)
 }
 

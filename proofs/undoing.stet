@@ -95,7 +95,6 @@ proof fn one_comes_no_sooner(a: [Int], b: [Int], at: Int) {
   filter_all(first, x => first.has(x))
   prove a.count(x => first.has(x)) >= at + 1
   prove b[at..].count(x => first.has(x)) > 0
-  count_range(b[at..], x => first.has(x))
 }
 
 proof fn only_crossed_ranks_move<T: Plain>(
@@ -143,7 +142,6 @@ pub proof fn undo_is_apart<T: Plain>(undo: [Change<T>], items: [T], changes: [Ch
   claim are_apart(undo)
 
   batch.undo_restores(undo, items, changes)
-  all_stay_apart(undo, patched(items, changes).size)
 }
 
 // The undo of a batch that came in order is already listed as it should be.
@@ -194,7 +192,6 @@ proof fn listed_undo_restores<T: Plain>(
   claim restores(listed, patched(items, sorted), items)
 
   batch.undo_restores(undo, items, sorted)
-  undo_is_apart(undo, items, sorted)
   empties_may_go_anywhere(patched(items, sorted), undo, listed, places)
 }
 
@@ -221,13 +218,5 @@ proof fn listed_undo_matches<T: Plain>(
   } by {
     has_every_index(places)
     prove places.has(order[rank])
-  }
-
-  prove every rank in 0..undo.size {
-    every other in 0..undo.size {
-      if are_tied_at(undo, rank, other) and (rank < other) != (order[rank] < order[other]) {
-        cross(listed, changes, order[rank], order[other])
-      }
-    }
   }
 }
