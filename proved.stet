@@ -115,6 +115,7 @@ pub fn apply_in_two_orders(
   sources: [Int],
 ) -> (Moved?, Moved?) {
   proved require identical(a, b) and is_shuffle(shuffled, changes, sources)
+  claim (result.0 is none) == not is_valid(changes, (old a).size())
   claim (result.0 is none) == (result.1 is none) and a.items() == b.items()
   claim (a.ring_size() == (old a).ring_size()) == (b.ring_size() == (old b).ring_size())
   claim if result is (some(first), some(second)) {
