@@ -1,13 +1,5 @@
 # Notes
 
-## Open questions
-- **Should an undo match its batch by index even where it then wouldn't undo it?** On 0 to 9, the
-  batch (3, 4, []), (2, 3, []) would have the undo (2, 2, [3]), (2, 2, [2]). Insertions at one
-  position go in in the order given, so that would bring back 0, 1, 3, 2. Rule 1 outranks the match,
-  so the undo is (2, 2, [2]), (2, 2, [3]). This only affects removals that touch, with nothing
-  inserted between them, and that were given out of order. Having both would take a new field in
-  `Change`, or another rule for insertions at one position.
-
 ## What must always hold
 1. After any edits, the list holds what a plain list would, given the same edits. That includes a
    batch, and a batch's undo brings back exactly what was there.

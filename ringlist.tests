@@ -531,6 +531,15 @@ test "touching removals that were given last first are put back as they were" {
   expect list.list() == numbers(0, 10)
 }
 
+test "touching removals that were shuffled are undone with their records in the list's order" {
+  var list = extended(10)
+  undo = list.apply_with_undo([change(4, 7, []), change(1, 2, []), change(2, 4, [])]).undo
+  expect list.list() == [0, 7, 8, 9]
+  expect undo == [change(1, 1, [1]), change(1, 1, [2, 3]), change(1, 1, [4, 5, 6])]
+  list.apply(undo)
+  expect list.list() == numbers(0, 10)
+}
+
 test "an insertion can't be inside a range that's given after it" {
   var list = extended(10)
   expect list.apply([change(5, 5, [1]), change(4, 6, [])]) fails WrongChange { index: 1 }
