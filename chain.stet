@@ -19,7 +19,8 @@ pub const max_size = Size.max_items()
 // Partway through a batch, it may hold both the records that it had and those that it will have.
 const max_working_size = 2 * max_size
 
-// How many records an edit copied within a ring, and from ring to ring.
+// How many records an edit copied within a ring or to split or join rings, and how many others it
+// copied from ring to ring.
 pub data Copies { shifted: Int = 0, passed: Int = 0 }
 
 pub spec fn Copies.add_up_to(self, total: Int) -> Bool {

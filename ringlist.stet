@@ -29,9 +29,15 @@ pub spec fn RingList.items(self) -> [T] {
 // The bytes that one edit or batch moved. Only copies of records that were already in the list
 // count.
 pub data Moved {
-  shifted: Int = 0,  // Within a ring.
-  passed: Int = 0,   // From one ring to another.
-  rebuilt: Int = 0,  // To rings of a new size.
+  // Copied within a ring. Where an edit adds or drops whole rings, this also counts the shorter
+  // side of the ring that it splits or joins, though that goes to another ring.
+  shifted: Int = 0,
+
+  // Any other copies from one ring to another of the same size.
+  passed: Int = 0,
+
+  // Copied to rings of a new size.
+  rebuilt: Int = 0,
 }
 
 pub fn Moved.bytes(self) -> Int { @shifted.saturating_add(@passed).saturating_add(@rebuilt) }

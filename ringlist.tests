@@ -258,6 +258,11 @@ fn extended(size: Size) -> RingList<Int> {
   list
 }
 
+test "the side of a split ring that goes to a new ring is reported as shifted" {
+  var list = extended(1_000_000)
+  expect list.insert_all(3000, numbers(-4096, 0)) == Moved { shifted: 8768 }
+}
+
 const patch: List<Change<Int>> = [
   change(1, 3, [100]),
   change(3, 3, [101, 102]),
