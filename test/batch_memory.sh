@@ -7,7 +7,7 @@ trap 'rm -rf "$folder"' EXIT
 
 stet build test/programs/batch_memory.stet -o "$folder/batch_memory"
 status=0
-for batch in reload prepend roll_most roll_half; do
+for batch in reload prepend roll_most roll_half $(seq 48); do
   "$folder/batch_memory" "$batch" || status=1
 done
 exit $status
