@@ -43,6 +43,7 @@
 - A rebuild comes before an insertion and after a removal, when there's less to copy. A batch
   makes its changes during its rebuild, which copies just the kept records, and nothing else moves.
 - The list keeps at most one empty ring, and frees the rest as it shrinks. A rebuild frees each old
-  ring as it goes, so a long list doesn't need its memory twice.
+  ring as it goes, and a batch's first frees those that hold only removed records, so a long list
+  doesn't need its memory twice.
 - A list's contents, slices and reports don't depend on how many cores there are.
 - A removed record isn't wiped from memory, though no call can read it.

@@ -292,8 +292,8 @@ fn Chain.shift(edit self, start: Size, count: Size, distance: Int) -> Size {
 }
 
 // Makes the changes on the way to rings of another size, so that each kept record is copied once
-// and no removed one is. Returns how many were copied. Like `rebuild`, it frees each old ring as
-// soon as it's done with it.
+// and no removed one is. Returns how many were copied. It frees the rings that hold only removed
+// records before it adds any, and each other old ring as soon as it's done with it.
 internal fn Chain.apply_in_rebuild(edit self, sorted: any Sorted<T>, bits: RingBits) -> Size {
   spec changes = sorted.changes()
   spec before = (old self).items()
@@ -304,7 +304,8 @@ internal fn Chain.apply_in_rebuild(edit self, sorted: any Sorted<T>, bits: RingB
   claim result <= min(before.size, @size)
 
   old_ring_size = @ring_size()
-  Chain { rings, size, .. } = replace(edit self, Chain.new(bits, @record_bytes))
+  size = @size
+  rings = replace(edit self, Chain.new(bits, @record_bytes)).into_kept_rings(sorted)
 
   // `next` is the first change that hasn't been made, and the positions are in the old list.
   var next = 0, position = 0, ring_end = 0, copied = 0
@@ -343,6 +344,29 @@ internal fn Chain.apply_in_rebuild(edit self, sorted: any Sorted<T>, bits: RingB
   }
 
   copied
+}
+
+// Returns the rings, without the memory of those that are wholly inside a change's range.
+fn Chain.into_kept_rings(take self, sorted: any Sorted<T>) -> List<Ring<T>> {
+  spec changes = sorted.changes()
+  proved require fits(changes, @size)
+  claim never panics
+  claim has_kept_rings(result, old self, changes)
+
+  bits = @bits
+  var rings = take @rings
+  for index in 0..sorted.size() {
+    invariant has_kept_rings(rings, old self, changes)
+
+    change = sorted.at(index)
+    for ring in (change.start + (1 << bits) - 1) >> bits..change.end >> bits {
+      invariant has_kept_rings(rings, old self, changes)
+
+      rings[ring].release()
+    }
+  }
+
+  rings
 }
 
 fn Chain.append(edit self, records: [T]) {

@@ -318,6 +318,12 @@ test "changes that are made in a rebuild give what a plain list would, and copy 
   }
 }
 
+test "a rebuild first frees just the rings that are wholly inside a change's range" {
+  changes = [Change<Int> { start: 3, end: 12 }, Change { start: 16, end: 23, records: [100] }]
+  rings = numbered(2, 26, 1).into_kept_rings(batch.AsGiven { given: changes })
+  expect rings.map(ring => ring.size()) == [4, 1, 1, 4, 1, 4, 4]
+}
+
 test "one pass gives what a plain list would, and copies just the records that it reports" {
   size = each(0, 1, 4, 11)
   before = numbered(2, size, each(0, 1))

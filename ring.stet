@@ -61,6 +61,9 @@ pub fn Ring.new(size: Size, filler: T) -> Ring<T> {
   Ring { slots: List.filled(size, filler), head: 0 }
 }
 
+// Frees all but one slot of a ring that won't be read again.
+pub fn Ring.release(edit self) { self = Ring.new(1, @at(0)) }
+
 pub fn Ring.size(self) -> Size { @slots.size }
 
 // Returns where an offset is in memory. Offsets wrap around, in both directions.

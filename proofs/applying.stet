@@ -83,6 +83,18 @@ spec fn is_rebuilt_up_to<T: Plain>(
     )
 }
 
+// Whether `rings` are a chain's, apart from some that are wholly inside a change's range.
+spec fn has_kept_rings<T: Plain>(rings: [Ring<T>], chain: Chain<T>, changes: [Change<T>]) -> Bool {
+  rings.size == chain.rings.size and every k in 0..rings.size {
+    identical(rings[k], chain.rings[k])
+      or is_removed(changes, k << chain.bits, (k + 1) << chain.bits)
+  }
+}
+
+spec fn is_removed<T: Plain>(changes: [Change<T>], start: Int, end: Int) -> Bool {
+  any index in 0..changes.size { changes[index].start <= start and end <= changes[index].end }
+}
+
 // No change takes away from what the later ones copy.
 proof fn copies_only_grow<T: Plain>(changes: [Change<T>], index: Int, size: Int, ring_size: Int) {
   require fits(changes, size), 0 <= index <= changes.size, ring_size > 0
