@@ -21,6 +21,9 @@
     more records than the list has before or after, whichever is fewer.
 11. The order of a batch's changes makes no difference to the list or the report, except among
     insertions at one position.
+12. While a batch runs on a list of 64 MB or more, the list takes no more memory than it does before
+    or after, whichever is more, plus a third of that, plus two rings for each change. The batch's own
+    records, and those of an undo, come on top.
 
 ## Other rules
 - Only copies of records that are already in the list count as moved. Writing new records, handing

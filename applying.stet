@@ -114,6 +114,7 @@ fn Chain.count_leaving(self, end: Size, distance: Int) -> Int {
 }
 
 // Makes the changes one at a time. The last goes first, so that the others' positions stay right.
+// Most of each long removal is dropped beforehand, or a later insertion would come on top of it.
 fn Chain.apply_in_turn(edit self, sorted: any Sorted<T>) -> Copies {
   spec changes = sorted.changes()
   spec before = (old self).items()
@@ -123,21 +124,62 @@ fn Chain.apply_in_turn(edit self, sorted: any Sorted<T>) -> Copies {
   claim @bits == old @bits and identical(@items(), patched(before, changes))
   claim result.add_up_to(copies_in_turn(changes, 0, before.size, @ring_size()))
 
-  var copies = Copies {}
+  // `dropped` is how many rings are missing before a position, because of the earlier changes.
+  var copies = Copies {}, dropped = @drop_early(sorted)
   for index in reverse 0..sorted.size() {
+    invariant @bits == old @bits and dropped == dropped_by(changes, index, @bits)
     invariant copies.add_up_to(copies_in_turn(changes, index, before.size, @ring_size()))
     invariant identical(
       @items(),
-      before[..run_end(changes, index, before.size)] + patched_from(before, changes, index),
+      thinned(before, changes, index, @bits) + patched_from(before, changes, index),
     )
 
     proof batch.run_stays_inside(changes, index, before.size)
     proof copies_only_grow(changes, index, before.size, @ring_size())
     change = sorted.at(index)
-    copies.add(@replace(change.start, change.end, change.records))
+    end = change.end - (dropped << @bits)
+    dropped -= @droppable_rings(change)
+    copies.add(@replace(change.start - (dropped << @bits), end, change.records))
   }
 
   copies
+}
+
+// Drops whole rings from inside the changes' ranges, which copies nothing, and returns how many.
+fn Chain.drop_early(edit self, sorted: any Sorted<T>) -> Size {
+  spec changes = sorted.changes()
+  spec before = (old self).items()
+  proved require @can_apply(changes)
+  claim never panics
+  claim @bits == old @bits and result == dropped_by(changes, changes.size, @bits)
+  claim identical(@items(), thinned(before, changes, changes.size, @bits))
+
+  var dropped = 0
+  for index in 0..sorted.size() {
+    invariant @bits == old @bits and dropped == dropped_by(changes, index, @bits)
+    invariant identical(
+      @items(),
+      thinned(before, changes, index, @bits) + before[run_end(changes, index, before.size)..],
+    )
+
+    change = sorted.at(index)
+    count = @droppable_rings(change)
+    if count > 0 {
+      _ = @close_rings((@rings_for(change.start) - dropped) << @bits, count)
+      dropped += count
+    }
+  }
+
+  dropped
+}
+
+// How many whole rings can leave a change's range ahead of its turn. It's still left to remove a
+// ring's worth or more than it inserts, so that it copies just what it would have.
+fn Chain.droppable_rings(self, change: Change<T>) -> Size {
+  proved require 0 <= change.start <= change.end <= max_size
+  claim result == rings_to_drop(change, @bits)
+
+  max((-change.growth() >> @bits) - 1, 0)
 }
 
 // Overwrites as many records as it can, and then inserts or removes the rest. The edits of a single

@@ -305,6 +305,19 @@ test "changes that are made in turn give what a plain list would" {
   }
 }
 
+test "dropping rings early changes neither the result nor what's copied" {
+  before = numbered(each(1, 2), 22, 1)
+  for changes in pairs_of_changes(22, [0, 3]) {
+    var chain = copy before, by_hand = copy before, copies = Copies {}
+    for change in reverse changes {
+      copies.add(by_hand.replace(change.start, change.end, change.records))
+    }
+
+    expect chain.apply_in_turn(batch.AsGiven { given: changes }) == copies
+    expect contents(chain) == plain_result(22, changes)
+  }
+}
+
 test "changes that are made in a rebuild give what a plain list would, and copy the kept records" {
   size = each(0, 1, 4, 11)
   bits = each(1, 3)

@@ -83,6 +83,41 @@ spec fn is_rebuilt_up_to<T: Plain>(
     )
 }
 
+// How many rings are dropped from a change's range before the changes are made in turn.
+spec fn rings_to_drop<T: Plain>(change: Change<T>, bits: Int) -> Int {
+  require 1 <= bits <= 30
+
+  surplus = change.end - change.start - change.records.size
+  if surplus > 0 { max(ring_number(surplus, bits) - 1, 0) } else { 0 }
+}
+
+// The same for the first `count` changes together.
+spec fn dropped_by<T: Plain>(changes: [Change<T>], count: Int, bits: Int) -> Int {
+  require 0 <= count <= changes.size, 1 <= bits <= 30
+  claim result >= 0
+  decreases count
+
+  if count == 0 { return 0 }
+  dropped_by(changes, count - 1, bits) + rings_to_drop(changes[count - 1], bits)
+}
+
+// What's left of the records before the change at `index`, once those rings have been dropped.
+spec fn thinned<T: Plain>(items: [T], changes: [Change<T>], index: Int, bits: Int) -> [T] {
+  require fits(changes, items.size), 0 <= index <= changes.size, 1 <= bits <= 30
+  claim result.size
+    == run_end(changes, index, items.size) - (dropped_by(changes, index, bits) << bits)
+  decreases index
+
+  end = run_end(changes, index, items.size)
+  if index == 0 { return items[..end] }
+  change = changes[index - 1]
+  count = rings_to_drop(change, bits)
+  cut = if count > 0 { change.start + wrapped(-change.start, 1 << bits) } else { change.start }
+  thinned(items, changes, index - 1, bits)
+    + items[change.start..cut]
+    + items[cut + (count << bits)..end]
+}
+
 // Whether `rings` are a chain's, apart from some that are wholly inside a change's range.
 spec fn has_kept_rings<T: Plain>(rings: [Ring<T>], chain: Chain<T>, changes: [Change<T>]) -> Bool {
   rings.size == chain.rings.size and every k in 0..rings.size {
