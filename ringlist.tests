@@ -360,6 +360,22 @@ test "moving a row down ten places moves only the rows between" {
   expect list.list() == numbers(0, 1000) + numbers(1001, 1011) + [1000] + numbers(1011, 1_000_000)
 }
 
+test "a few long insertions in ten million records move no more than one pass" {
+  (length, positions, record, position) = each<(Int, List<Int>, Int, Int)>(
+    (4096, [1000, 2000, 3000, 4000], 4000, 20_384),
+    (8192, [1000, 2000], 2000, 18_384),
+    (8000, [1000, 1_001_000, 2_001_000], 2_001_000, 2_025_000),
+    (1000, List.filled_by(20, i => 1000 * (i + 1)), 20_000, 40_000),
+  )
+
+  var list = extended(10_000_000)
+  applied = list.apply_with_undo(positions.map(at => change(at, at, numbers(-length, 0))))
+  expect list.ring_size() == 16_384 and list.size() == 10_000_000 + length * positions.size
+  expect list.get(position) == record and applied.moved.bytes() <= 79_992_000
+  expect list.apply(applied.undo).bytes() <= 79_992_000
+  expect list.list() == numbers(0, 10_000_000)
+}
+
 // How far a change is from the one before, how many records it removes, and how many it inserts.
 data Sketch { gap: Length, removed: Length, inserted: Length }
 type Length = nothing | one | few(u8) | many(u16)
