@@ -463,6 +463,24 @@ test "a batch does what a plain list would, and moves no more than by hand" (bat
   }
 }
 
+// A batch that's made in turn takes as long as separate calls. Any other has to keep up with them,
+// and they only pass on what's left over from whole rings, in whichever direction is shorter.
+test "a batch copies no more of a run than one call would, but for its ends" (sketches: Sketches) {
+  var list = extended(100_000), changes = sketched(sketches, 100_000, next: 100_000)
+  ring_size = list.ring_size()
+  var most = 0, distance = 0
+  for index, each_change in changes {
+    distance += each_change.records.size - (each_change.end - each_change.start)
+    run = (changes.get(index + 1)?.start else list.size()) - each_change.end
+    rest = distance.floor_mod(ring_size)
+    most += min(run, run / ring_size * min(rest, ring_size - rest) + 3 * ring_size)
+  }
+
+  by_hand = bytes_by_hand(list, changes)
+  bytes = list.apply(changes).bytes()
+  expect bytes <= most * 8 or by_hand == bytes
+}
+
 test "an undo has a change for each of the batch's, and its own undo is that batch" {
   var list = extended(10)
   undo = list.apply_with_undo(patch).undo

@@ -8,5 +8,5 @@ trap 'rm -rf "$folder"' EXIT
 stet build test/programs/batch_times.stet -o "$folder/batch_times"
 for cores in 1 4; do
   echo "With STET_CORES=$cores:"
-  STET_CORES=$cores "$folder/batch_times"
+  STET_CORES=$cores "$folder/batch_times" "$@"
 done

@@ -1,4 +1,6 @@
-// Times batches on ten million records against the same changes made by separate calls.
+// Times batches on ten million records against the same changes made by separate calls. With the
+// argument "drawn", it times drawn batches and not the examples.
+import random
 import ringlist { Change, RingList }
 
 type Batch = List<Change<Int>>
@@ -58,9 +60,37 @@ fn examples() -> List<(Text, Batch)> {
   ]
 }
 
+// Up to 2,048 changes, after one that may set all the records off by part of a ring. Their length
+// makes separate calls copy about as much as the list has, where the choice of a way is hardest.
+fn drawn(seed: u32, ring_size: Size) -> (Text, Batch) {
+  var rng = random.new(seed)
+  count = 2 + rng.below(2 << rng.below(11))
+  step = (size >> (2 * rng.below(3))) / count
+  length = (ring_size * (2 + rng.below(5)) / (2 * count)).clamp(1, step - 1)
+  first = [0, 1, ring_size / 2, rng.below(6 * ring_size)][rng.below(4)]
+  alternates = rng.below(3) > 0
+  var changes = insertions(first, [0])
+  for index in 0..count {
+    start = index * step + rng.below(step - length)
+    changes += if alternates and index % 2 == 1 {
+      [Change<Int> { start, end: start + length }]
+    } else {
+      insertions(length, [start])
+    }
+  }
+
+  ("seed {seed}, {count} of {length} after one of {first}, every {step}", changes)
+}
+
 fn main() {
   var list = RingList<Int>.new(record_bytes: 8), slow = 0
   list.extend(List.filled_by(size, n => n))
-  for (name, changes) in examples() { slow += Int(not is_quick(edit list, name, changes)) }
+  batches = if Env.args() is ["drawn"] {
+    List.filled_by(400, seed => drawn(u32(seed), list.ring_size()))
+  } else {
+    examples()
+  }
+
+  for (name, changes) in batches { slow += Int(not is_quick(edit list, name, changes)) }
   if slow > 0 { fail TooSlow { batches: slow } }
 }
