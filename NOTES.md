@@ -24,6 +24,8 @@
 12. While a batch runs on a list of 64 MB or more, the list takes no more memory than it does before
     or after, whichever is more, plus a third of that, plus two rings for each change. The batch's own
     records, and those of an undo, come on top.
+13. On a long list, and apart from a rebuild, a batch that's in order takes at most about one and a
+    half times as long as separate calls, last change first, on the same cores.
 
 ## Other rules
 - Only copies of records that are already in the list count as moved. Writing new records, handing

@@ -44,12 +44,47 @@ pub spec fn copies_by_hand<T: Plain>(changes: [Change<T>], size: Int, ring_size:
   min(copies_in_one_pass(changes, size), copies_in_turn(changes, 0, size, ring_size))
 }
 
-// Makes the changes in whichever way copies fewer records. `size` is the size after the batch.
+// What a batch copies, if it doesn't rebuild.
+pub spec fn batch_copies<T: Plain>(changes: [Change<T>], size: Int, ring_size: Int) -> Int {
+  require fits(changes, size), ring_size > 0
+  claim result <= copies_by_hand(changes, size, ring_size)
+
+  in_turn = copies_in_turn(changes, 0, size, ring_size)
+  if in_turn < copies_in_one_pass(changes, size) { return in_turn }
+  copies_going(changes, changes.size, size, -1, ring_size)
+    + copies_going(changes, changes.size, size, 1, ring_size)
+}
+
+// What a pass copies to move the runs up to `index` that go in one direction.
+pub spec fn copies_going<T: Plain>(
+  changes: [Change<T>],
+  index: Int,
+  size: Int,
+  direction: Int,
+  ring_size: Int,
+) -> Int {
+  require fits(changes, size), 0 <= index <= changes.size, ring_size > 0
+  claim 0 <= result <= going(changes, index, size, direction)
+  decreases index
+
+  if index == 0 { return 0 }
+  distance = growth_of(changes, index)
+  own = if distance.sign() == direction {
+    run_copies(run_start(changes, index), run_end(changes, index, size), distance, ring_size)
+  } else {
+    0
+  }
+
+  copies_going(changes, index - 1, size, direction, ring_size) + own
+}
+
+// Makes the changes in turn if that copies fewer records than change their positions, and otherwise
+// in one pass, which copies no more than those. `size` is the size after the batch.
 internal fn Chain.apply(edit self, sorted: any Sorted<T>, size: Size) -> Copies {
   spec changes = sorted.changes()
   proved require @can_apply(changes) and size == @size + growth_of(changes, changes.size)
   claim @bits == old @bits and identical(@items(), patched((old self).items(), changes))
-  claim result.add_up_to(copies_by_hand(changes, old @size, @ring_size()))
+  claim result.add_up_to(batch_copies(changes, old @size, @ring_size()))
 
   if @copies_fewer_in_turn(sorted, than: sorted.displaced(@size)) {
     @apply_in_turn(sorted)
@@ -211,17 +246,20 @@ fn Chain.replace(edit self, start: Size, end: Size, records: [T]) -> Copies {
   }
 }
 
-// Copies each kept record straight to its new position, if that's not where it is. The runs that go
+// Moves each kept record straight to its new position, if that's not where it is. The runs that go
 // toward the front go first, from the front, and then the others from the back, so that no record
 // is overwritten before it's been read. `size` is the size after the batch.
 fn Chain.apply_in_one_pass(edit self, sorted: any Sorted<T>, size: Size) -> Copies {
   spec changes = sorted.changes()
   spec before = (old self).items()
+  spec ring_size = (old self).ring_size()
+  spec all_copies = copies_going(changes, changes.size, before.size, -1, ring_size)
+    + copies_going(changes, changes.size, before.size, 1, ring_size)
   proved require @can_apply(changes) and size == @size + growth_of(changes, changes.size)
   claim never panics
   claim terminates
   claim @bits == old @bits and identical(@items(), patched(before, changes))
-  claim result.add_up_to(copies_in_one_pass(changes, before.size))
+  claim result.add_up_to(all_copies)
 
   old_size = @size
   if size > old_size {
@@ -233,7 +271,7 @@ fn Chain.apply_in_one_pass(edit self, sorted: any Sorted<T>, size: Size) -> Copi
   var copies = Copies {}, distance = 0
   for index in 0..sorted.size() {
     invariant @bits == old @bits and @size == max(size, old_size)
-    invariant copies.add_up_to(going(changes, index, old_size, -1))
+    invariant copies.add_up_to(copies_going(changes, index, old_size, -1, ring_size))
     invariant distance == growth_of(changes, index)
     invariant are_runs_lowered(@items(), before, changes, index)
     invariant identical(
@@ -255,9 +293,7 @@ fn Chain.apply_in_one_pass(edit self, sorted: any Sorted<T>, size: Size) -> Copi
 
   for index in reverse 0..sorted.size() {
     invariant @bits == old @bits and @size == max(size, old_size)
-    invariant copies.add_up_to(
-      copies_in_one_pass(changes, old_size) - going(changes, index, old_size, 1)
-    )
+    invariant copies.add_up_to(all_copies - copies_going(changes, index, old_size, 1, ring_size))
     invariant distance == growth_of(changes, index)
     invariant are_runs_lowered(@items(), before, changes, index)
     invariant identical(
@@ -280,57 +316,6 @@ fn Chain.apply_in_one_pass(edit self, sorted: any Sorted<T>, size: Size) -> Copi
   @size = size
   @free_unused_rings()
   copies
-}
-
-// Copies the records from `start` up to `end` by any distance but 0, beginning at the leading end.
-// Each piece is in one ring, and goes to one ring.
-fn Chain.move(edit self, start: Size, end: Size, distance: Int) -> Copies {
-  proved require distance != 0 and start <= end <= @size
-  proved require 0 <= start + distance and end + distance <= @size
-  claim never panics
-  claim terminates
-  claim @has_copied(old self, start, end, distance) and result.add_up_to(end - start)
-
-  var copies = Copies {}, left = end - start
-  while left > 0 {
-    invariant 0 <= left <= end - start and copies.add_up_to(end - start - left)
-    invariant if distance > 0 {
-      @has_copied(old self, start + left, end, distance)
-    } else {
-      @has_copied(old self, start, end - left, distance)
-    }
-
-    decreases left
-
-    (from, count) = if distance > 0 {
-      last = start + left - 1
-      piece = min(left, min(@offset_of(last), @offset_of(last + distance)) + 1)
-      (last + 1 - piece, piece)
-    } else {
-      first = end - left
-      (first, min(left, @ring_size() - max(@offset_of(first), @offset_of(first + distance))))
-    }
-
-    if @ring_of(from) == @ring_of(from + distance) {
-      copies.shifted += @shift(from, count, distance)
-    } else {
-      copies.passed += @transfer(from, count, distance)
-    }
-
-    left -= count
-  }
-
-  copies
-}
-
-// Like `transfer`, for records that stay in their ring.
-fn Chain.shift(edit self, start: Size, count: Size, distance: Int) -> Size {
-  proved require @is_in_one_ring(start, count)
-    and @is_in_one_ring(start + distance, count)
-    and ring_number(start, @bits) == ring_number(start + distance, @bits)
-  claim result == count and @has_copied(old self, start, start + count, distance)
-
-  @rings[@ring_of(start)].shift(@offset_of(start), count, distance)
 }
 
 // Makes the changes on the way to rings of another size, so that each kept record is copied once

@@ -1,7 +1,7 @@
 // A list that's stored in rings of one size. Every ring before the last record's is full, so a
 // position's high bits pick the ring and its low bits are the offset. Only a rebuild changes
 // the ring size.
-part applying, proofs/applying, proofs/chain
+part applying, moving, proofs/applying, proofs/chain
 
 import ./batch {
   Change, Sorted, copies_in_one_pass, fits, going, growth_of, patched, patched_from, run_end,

@@ -391,3 +391,67 @@ test "a batch copies what the cheaper way by hand does" {
       == min(displaced, copies_of_separate_calls(before, changes))
   }
 }
+
+// Moves a run in chains whose every slot holds a record, and checks that it and all the records
+// outside its path are where they belong. Returns how many of those are in other slots, in either
+// layout, and how many copies were reported.
+fn carried(
+  layouts: [Chain<Int>],
+  start: Int,
+  end: Int,
+  distance: Int,
+  carry: fn(edit Chain<Int>) -> Int,
+) -> (Int, Int) {
+  var copied = Set<Int>(), reported = 0
+  for before in layouts {
+    var chain = copy before
+    reported = carry(edit chain)
+    for record in 0..before.size {
+      is_in_run = start <= record < end
+      if not is_in_run and min(start, start + distance) <= record < max(end, end + distance) {
+        continue
+      }
+
+      position = if is_in_run { record + distance } else { record }
+      expect chain.get(position) == record
+      if slot(chain, position) != slot(before, record) { copied.add(record) }
+    }
+  }
+
+  (copied.size, reported)
+}
+
+fn slot(chain: Chain<Int>, position: Int) -> Int {
+  chain.rings[position / chain.ring_size()].run(position, chain.ring_size()).size
+}
+
+test "whole rings move any distance by passing on the rest, and copy just what they report" {
+  layouts = two_layouts(56)
+  first = each(0..7)
+  for count in 1..=7 - first {
+    (start, end) = (8 * first, 8 * (first + count))
+    for distance in numbers(-start, 0) + numbers(1, 57 - end) {
+      (copied, reported) = carried(layouts, start, end, distance, (edit chain) => {
+        chain.carry_rings(first, count, distance)
+      })
+
+      expect copied == reported
+      expect reported <= 4 * (count + 1) and reported <= distance.abs() % 8 * count
+    }
+  }
+}
+
+test "a run of any length moves with no more copies than it has records" (picks: [u16; 3]) {
+  bits = each(6, 9, 10)
+  layouts = [numbered(bits, 8192, 0), numbered(bits, 8192, 77)]
+  start = Int(picks[0]) % 8192
+  end = start + picks[1] % (8192 - start)
+  distance = picks[2] % (8193 - (end - start)) - start
+  if distance == 0 { return }
+  (copied, reported) = carried(layouts, start, end, distance, (edit chain) => {
+    copies = chain.move(start, end, distance)
+    copies.shifted + copies.passed
+  })
+
+  expect copied <= reported <= end - start
+}

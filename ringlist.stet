@@ -9,8 +9,8 @@ pub module
 
 import ./batch { AsGiven, Sorted, fits, growth_of, is_undo, patched, undoes_change }
 import ./chain {
-  Chain, Copies, copies_by_hand, range_copies, is_passed_on, is_shorter_side, max_size, most_passed,
-  moved_only_those, single_copies,
+  Chain, Copies, batch_copies, copies_by_hand, range_copies, is_passed_on, is_shorter_side,
+  max_size, most_passed, moved_only_those, single_copies,
 }
 import ./ordering { Reordered, in_order, is_first_wrong, is_valid, matches_by_index, restores }
 import ./sizing
@@ -382,9 +382,9 @@ pub spec fn is_range_edit<T: Plain>(
     and longer.reports(moved, range_copies(shorter.size(), at, count, ring_size))
 }
 
-// Whether a batch kept rings that suit its final size, and reported what the cheaper way of making
-// it by hand would copy. If they don't suit, the new ones must last until the list has doubled or
-// halved, and the report has only a rebuild, of no more than the shorter list.
+// Whether a batch kept rings that suit its final size, and reported no more than the cheaper way of
+// making it by hand would copy. If they don't suit, the new ones must last until the list has
+// doubled or halved, and the report has only a rebuild, of no more than the shorter list.
 pub spec fn is_batch_edit<T: Plain>(
   before: RingList<T>,
   after: RingList<T>,
@@ -394,9 +394,11 @@ pub spec fn is_batch_edit<T: Plain>(
   require fits(changes, before.size())
 
   if sizing.suits(before.ring_size(), after.size()) {
+    copies = batch_copies(changes, before.size(), before.ring_size())
     after.ring_size() == before.ring_size()
       and moved.rebuilt == 0
-      and after.reports(moved, copies_by_hand(changes, before.size(), before.ring_size()))
+      and after.reports(moved, copies)
+      and copies <= copies_by_hand(changes, before.size(), before.ring_size())
   } else {
     sizing.suits(after.ring_size(), after.size() / 2)
       and sizing.suits(after.ring_size(), max(2 * after.size(), 1))

@@ -1,4 +1,4 @@
-// Definitions and lemmas that only the proofs inside applying.stet use.
+// Definitions and lemmas that only the proofs inside applying.stet and moving.stet use.
 part of chain
 
 // Whether a batch fits the chain, and the chain is within its limit before and after.
@@ -17,6 +17,14 @@ spec fn Chain.has_copied(self, before: Chain<T>, start: Int, end: Int, distance:
     is_target = start <= position - distance < end
     identical(@cell(position), before.cell(if is_target { position - distance } else { position }))
   }
+}
+
+// The same, except that the positions which those records left or crossed may hold anything.
+spec fn Chain.has_carried(self, before: Chain<T>, start: Int, end: Int, distance: Int) -> Bool {
+  @has_shape_of(before)
+    and @has_moved(before, start, end, distance)
+    and @has_moved(before, 0, min(start, start + distance), 0)
+    and @has_moved(before, max(end, end + distance), @capacity(), 0)
 }
 
 // Whether the runs up to and including `index` are as the first half of a pass leaves them: those

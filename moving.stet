@@ -1,0 +1,161 @@
+// Moves one run of kept records to its new position, as a batch's pass does for each. Where it can,
+// it turns and rearranges the rings, so that most of the records stay where they are in memory.
+part of chain
+
+// Fewer records than this are quicker to copy than to move in any other way. It isn't in bytes,
+// since `record_bytes` mustn't change what's copied.
+const long_piece = 512
+
+// What moving the records from `start` up to `end` copies. It goes a piece at a time, from the
+// leading end.
+pub spec fn run_copies(start: Int, end: Int, distance: Int, ring_size: Int) -> Int {
+  require ring_size > 0
+  claim 0 <= result <= max(end - start, 0)
+  decreases end - start
+
+  if start >= end { return 0 }
+  count = piece_size(start, end, distance, ring_size)
+  (from, rest_start, rest_end) = if distance > 0 {
+    (end - count, start, end - count)
+  } else {
+    (start, start + count, end)
+  }
+
+  piece_copies(from, count, distance, ring_size)
+    + run_copies(rest_start, rest_end, distance, ring_size)
+}
+
+// A piece is a long row of whole rings, or else is in one ring and goes to one ring.
+pub spec fn piece_size(start: Int, end: Int, distance: Int, ring_size: Int) -> Int {
+  require start < end, ring_size > 0
+  claim 0 < result <= end - start
+
+  edge = if distance > 0 { end } else { start }
+  in_whole_rings = end - start - wrapped(end - start, ring_size)
+  if wrapped(edge, ring_size) == 0 and in_whole_rings >= long_piece { return in_whole_rings }
+  room = if distance > 0 {
+    min(wrapped(end - 1, ring_size), wrapped(end - 1 + distance, ring_size)) + 1
+  } else {
+    ring_size - max(wrapped(start, ring_size), wrapped(start + distance, ring_size))
+  }
+
+  min(end - start, room)
+}
+
+pub spec fn piece_copies(_start: Int, count: Int, distance: Int, ring_size: Int) -> Int {
+  require count > 0, ring_size > 0
+  claim 0 <= result <= count
+
+  if count < long_piece or count < ring_size { return count }
+  rings = count / ring_size
+  rest = wrapped(distance.abs(), ring_size)
+  min(rest * rings, (ring_size - rest) * (rings + 1))
+}
+
+// Moves the records from `start` up to `end` by any distance but 0, beginning at the leading end.
+// The positions that they leave or cross may then hold anything.
+fn Chain.move(edit self, start: Size, end: Size, distance: Int) -> Copies {
+  proved require distance != 0 and start <= end <= @size <= max_size
+  proved require 0 <= start + distance and end + distance <= @size
+  claim never panics
+  claim terminates
+  claim @has_carried(old self, start, end, distance)
+  claim result.add_up_to(run_copies(start, end, distance, @ring_size()))
+
+  // The records from `low` up to `high` have yet to move.
+  var copies = Copies {}, low = start, high = end
+  while low < high {
+    invariant start <= low <= high <= end
+    invariant if distance > 0 {
+      low == start and @has_carried(old self, high, end, distance)
+    } else {
+      high == end and @has_carried(old self, start, low, distance)
+    }
+
+    invariant copies.add_up_to(
+      run_copies(start, end, distance, 1 << @bits) - run_copies(low, high, distance, 1 << @bits)
+    )
+    decreases high - low
+
+    count = @leading_piece(low, high, distance)
+    from = if distance > 0 { high - count } else { low }
+    if count >= long_piece and count >= @ring_size() {
+      copies.passed += @carry_rings(@ring_of(from), @ring_of(count), distance)
+    } else if @ring_of(from) == @ring_of(from + distance) {
+      copies.shifted += @shift(from, count, distance)
+    } else {
+      copies.passed += @transfer(from, count, distance)
+    }
+
+    if distance > 0 { high -= count } else { low += count }
+  }
+
+  copies
+}
+
+// How many records at the leading end of a range can move together.
+inline fn Chain.leading_piece(self, start: Size, end: Size, distance: Int) -> Size {
+  proved require start < end <= max_size and 0 <= start + distance <= max_size
+  claim result == piece_size(start, end, distance, 1 << @bits)
+
+  in_whole_rings = @ring_of(end - start) << @bits
+  if in_whole_rings >= long_piece and @offset_of(if distance > 0 { end } else { start }) == 0 {
+    in_whole_rings
+  } else if distance > 0 {
+    min(end - start, min(@offset_of(end - 1), @offset_of(end - 1 + distance)) + 1)
+  } else {
+    min(end - start, @ring_size() - max(@offset_of(start), @offset_of(start + distance)))
+  }
+}
+
+// Moves the records of `count` whole rings, and returns how many were copied. As in a range edit,
+// the rings cover most of the distance by changing places, and only the rest is passed along.
+fn Chain.carry_rings(edit self, first: Size, count: Size, distance: Int) -> Size {
+  spec start = first << old @bits
+  spec end = (first + count) << old @bits
+  proved require count > 0 and distance != 0 and end <= @size <= max_size
+  proved require 0 <= start + distance and end + distance <= @size
+  claim @has_carried(old self, start, end, distance)
+
+  rest = @offset_of(distance.abs())
+  excess = @ring_size() - rest
+  is_rounded_up = excess * (count + 1) < rest * count
+  steps = @ring_of(distance.abs()) + Int(is_rounded_up)
+  if distance > 0 {
+    @rings[first..first + count + steps].rotate_right(steps)
+  } else {
+    @rings[first - steps..first + count].rotate_left(steps)
+  }
+
+  if rest == 0 { return 0 }
+  row = @ring_of((first << @bits) + distance)
+  if not is_rounded_up {
+    @pass_along(row, row + count + 1, rest * distance.sign())
+    return rest * count
+  }
+
+  // The rings went too far, and pushed out the ring that the run only partly fills. That's now at
+  // the trailing end, where it turns to take the excess, and then gives its own records back.
+  across = (count << @bits) + rest
+  if distance > 0 {
+    @rings[row].turn(excess)
+    @pass_along(row, row + count + 1, -excess)
+    _ = @transfer(row << @bits, excess, across)
+  } else {
+    @rings[row + count].turn(-excess)
+    @pass_along(row, row + count + 1, excess)
+    _ = @transfer((row << @bits) + across, excess, -across)
+  }
+
+  excess * (count + 1)
+}
+
+// Like `transfer`, for records that stay in their ring.
+fn Chain.shift(edit self, start: Size, count: Size, distance: Int) -> Size {
+  proved require @is_in_one_ring(start, count)
+    and @is_in_one_ring(start + distance, count)
+    and ring_number(start, @bits) == ring_number(start + distance, @bits)
+  claim result == count and @has_copied(old self, start, start + count, distance)
+
+  @rings[@ring_of(start)].shift(@offset_of(start), count, distance)
+}
