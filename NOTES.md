@@ -33,6 +33,9 @@
   that's held aside on its way to the next ring counts once.
 - Where a batch makes its changes one at a time, a new record is in the list once it's written. So
   it counts as moved if another of the batch's changes then copies it, as with separate calls.
+- A batch's pass may move part of a run by turning its ring, and copy what's beside it instead, if
+  that's less. Each slot that it copies then counts, even if it's vacant or its record's position
+  doesn't change, and a record that's copied twice counts twice.
 - An undo lists its changes in the order that the batch's were given. Where several of them put
   records back at one position, they hold the removed ranges in the list's order, so one may hold
   what another change removed. Their positions still match by index, and an empty change stays empty.

@@ -441,6 +441,22 @@ test "whole rings move any distance by passing on the rest, and copy just what t
   }
 }
 
+test "a piece of a ring copies itself or what's beside its path, whichever is less" {
+  layouts = two_layouts(32)
+  start = each(0..32)
+  for to in numbers(0, start) + numbers(start + 1, 32) {
+    for count in 1..=8 - max(start % 8, to % 8) {
+      (copied, reported) = carried(layouts, start, start + count, to - start, (edit chain) => {
+        if start / 8 == to / 8 { return chain.carry_in_ring(start, count, to - start) }
+        chain.carry_across(start, count, to - start)
+      })
+
+      expect copied == reported
+      expect reported == min(count, min(start, to) % 8 + 8 - max(start, to) % 8 - count)
+    }
+  }
+}
+
 test "a run of any length moves with no more copies than it has records" (picks: [u16; 3]) {
   bits = each(6, 9, 10)
   layouts = [numbered(bits, 8192, 0), numbered(bits, 8192, 77)]

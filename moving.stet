@@ -42,14 +42,29 @@ pub spec fn piece_size(start: Int, end: Int, distance: Int, ring_size: Int) -> I
   min(end - start, room)
 }
 
-pub spec fn piece_copies(_start: Int, count: Int, distance: Int, ring_size: Int) -> Int {
+pub spec fn piece_copies(start: Int, count: Int, distance: Int, ring_size: Int) -> Int {
   require count > 0, ring_size > 0
   claim 0 <= result <= count
 
-  if count < long_piece or count < ring_size { return count }
-  rings = count / ring_size
+  if count < long_piece { return count }
+  if count < ring_size { return min(count, beside(start, count, distance, ring_size)) }
+  rings_copies(count / ring_size, distance, ring_size)
+}
+
+pub spec fn rings_copies(rings: Int, distance: Int, ring_size: Int) -> Int {
+  require rings >= 0, ring_size > 0
+  claim 0 <= result <= rings * ring_size
+
   rest = wrapped(distance.abs(), ring_size)
   min(rest * rings, (ring_size - rest) * (rings + 1))
+}
+
+// How many slots of a piece's old and new rings are outside its path.
+pub spec fn beside(start: Int, count: Int, distance: Int, ring_size: Int) -> Int {
+  require ring_size > 0
+
+  wrapped(min(start, start + distance), ring_size)
+    + (ring_size - 1 - wrapped(max(start, start + distance) + count - 1, ring_size))
 }
 
 // Moves the records from `start` up to `end` by any distance but 0, beginning at the leading end.
@@ -79,14 +94,7 @@ fn Chain.move(edit self, start: Size, end: Size, distance: Int) -> Copies {
 
     count = @leading_piece(low, high, distance)
     from = if distance > 0 { high - count } else { low }
-    if count >= long_piece and count >= @ring_size() {
-      copies.passed += @carry_rings(@ring_of(from), @ring_of(count), distance)
-    } else if @ring_of(from) == @ring_of(from + distance) {
-      copies.shifted += @shift(from, count, distance)
-    } else {
-      copies.passed += @transfer(from, count, distance)
-    }
-
+    copies.add(@move_piece(from, count, distance))
     if distance > 0 { high -= count } else { low += count }
   }
 
@@ -108,6 +116,66 @@ inline fn Chain.leading_piece(self, start: Size, end: Size, distance: Int) -> Si
   }
 }
 
+// Moves a piece in whichever way copies the least.
+inline fn Chain.move_piece(edit self, start: Size, count: Size, distance: Int) -> Copies {
+  proved require count > 0 and distance != 0 and start + count <= @size <= max_size
+  proved require 0 <= start + distance and start + count + distance <= @size
+  proved require (@is_in_one_ring(start, count) and @is_in_one_ring(start + distance, count))
+    or (count >= long_piece and wrapped(start, 1 << @bits) == 0 == wrapped(count, 1 << @bits))
+  claim @has_carried(old self, start, start + count, distance)
+  claim result.add_up_to(piece_copies(start, count, distance, 1 << @bits))
+
+  stays_in_ring = @ring_of(start) == @ring_of(start + distance)
+  if count < long_piece {
+    if stays_in_ring { return Copies { shifted: @shift(start, count, distance) } }
+    Copies { passed: @transfer(start, count, distance) }
+  } else if count >= @ring_size() {
+    Copies { passed: @carry_rings(@ring_of(start), @ring_of(count), distance) }
+  } else if stays_in_ring {
+    Copies { shifted: @carry_in_ring(start, count, distance) }
+  } else {
+    Copies { passed: @carry_across(start, count, distance) }
+  }
+}
+
+// Like `shift`, but it copies the rest of the ring the other way if that's shorter.
+fn Chain.carry_in_ring(edit self, start: Size, count: Size, distance: Int) -> Size {
+  proved require @is_in_one_ring(start, count)
+    and @is_in_one_ring(start + distance, count)
+    and ring_number(start, @bits) == ring_number(start + distance, @bits)
+    and count > 0
+  claim @has_carried(old self, start, start + count, distance)
+  claim result == min(count, beside(start, count, distance, 1 << @bits))
+
+  @rings[@ring_of(start)].slide_between(@offset_of(start), count, distance)
+}
+
+// Like `transfer`, but a piece may take its ring along. The two rings then change places, and
+// exchange what they hold outside the piece's path. That's done if it copies less.
+fn Chain.carry_across(edit self, start: Size, count: Size, distance: Int) -> Size {
+  proved require @is_in_one_ring(start, count)
+    and @is_in_one_ring(start + distance, count)
+    and ring_number(start, @bits) != ring_number(start + distance, @bits)
+    and count > 0
+  claim @has_carried(old self, start, start + count, distance)
+  claim result == min(count, beside(start, count, distance, 1 << @bits))
+
+  low = min(start, start + distance)
+  high = max(start, start + distance) + count
+  front = @offset_of(low)
+  back = @ring_size() - 1 - @offset_of(high - 1)
+  if count <= front + back { return @transfer(start, count, distance) }
+
+  source = @ring_of(start)
+  target = @ring_of(start + distance)
+  gap = (target - source) << @bits
+  _ = if distance > 0 { @transfer(low - front, front, gap) } else { @transfer(high, back, gap) }
+  @rings[source].turn(distance - gap)
+  _ = if distance > 0 { @transfer(high, back, -gap) } else { @transfer(low - front, front, -gap) }
+  @rings.swap(source, target)
+  front + back
+}
+
 // Moves the records of `count` whole rings, and returns how many were copied. As in a range edit,
 // the rings cover most of the distance by changing places, and only the rest is passed along.
 fn Chain.carry_rings(edit self, first: Size, count: Size, distance: Int) -> Size {
@@ -116,6 +184,7 @@ fn Chain.carry_rings(edit self, first: Size, count: Size, distance: Int) -> Size
   proved require count > 0 and distance != 0 and end <= @size <= max_size
   proved require 0 <= start + distance and end + distance <= @size
   claim @has_carried(old self, start, end, distance)
+  claim result == rings_copies(count, distance, 1 << @bits)
 
   rest = @offset_of(distance.abs())
   excess = @ring_size() - rest

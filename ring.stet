@@ -238,6 +238,27 @@ internal fn Ring.slide(edit self, front: Size, start: Size, count: Size, distanc
   copied
 }
 
+// Like `slide`, but keeps the records on both sides of the path. Those are next to each other,
+// going around the ring, so together they're one side.
+internal fn Ring.slide_between(edit self, start: Size, count: Size, distance: Int) -> Size {
+  spec before = (old self).items()
+  spec low = min(start, start + distance)
+  spec high = max(start, start + distance) + count
+  proved require 0 <= low and high <= @size()
+  claim result == min(count, before.size - (high - low)) and @size() == before.size
+  claim every i in 0..before.size { low <= i < high or identical(@items()[i], before[i]) }
+  claim every i in start + distance..start + distance + count {
+    identical(@items()[i], before[i - distance])
+  }
+
+  front = min(start, start + distance)
+  back = @size() - max(start, start + distance) - count
+  @turn(back)
+  copied = @slide(back + front, back + start, count, distance)
+  @turn(-back)
+  copied
+}
+
 // Copies `count` records by `distance`, a contiguous piece at a time, and returns `count`. It
 // begins at the leading end, so that no record is overwritten before it's been read.
 internal fn Ring.shift(edit self, start: Size, count: Size, distance: Int) -> Size {

@@ -391,10 +391,11 @@ fn Length.count(self) -> Int {
 }
 
 // Cuts the sketches down to fit the list. Each new record is `next` or above, and no two are alike.
-fn sketched(sketches: [Sketch], size: Size, next: Int) -> List<Change<Int>> {
+// The gaps are `spread` times as long.
+fn sketched(sketches: [Sketch], size: Size, next: Int, spread: Int = 1) -> List<Change<Int>> {
   var changes = List<Change<Int>>(), end = 0
   for index, sketch in sketches {
-    start = min(end + sketch.gap.count(), size)
+    start = min(end + spread * sketch.gap.count(), size)
     end = min(start + sketch.removed.count(), size)
     first = next + index * 1000
     changes.push(change(start, end, numbers(first, first + sketch.inserted.count())))
@@ -479,6 +480,32 @@ test "a batch copies no more of a run than one call would, but for its ends" (sk
   by_hand = bytes_by_hand(list, changes)
   bytes = list.apply(changes).bytes()
   expect bytes <= most * 8 or by_hand == bytes
+}
+
+test "a batch that moves long runs does what a plain list would" (sketches: Sketches, scale: u8) {
+  // Rings of 1,024 are long enough for a piece of one to be moved without copying it.
+  var before = RingList<Int>.new(record_bytes: 8)
+  before.extend(numbers(-33_000, 0))
+  for at in 0..30_000 by 3000 { before.remove_range(at, at + 70) }  // This turns the rings.
+  expect before.ring_size() == 1024
+
+  changes = sketched(sketches, before.size(), next: 0, spread: 1 + scale % 16)
+  var list = copy before, plain = before.list(), displaced = 0
+  Applied { undo, moved } = list.apply_with_undo(changes)
+  for each_change in reverse changes {
+    plain.replace_range(each_change.start, each_change.end, each_change.records)
+  }
+
+  expect list.list() == plain
+  for position, record in plain {
+    displaced += Int(record < 0 and before.get(position) != record)
+  }
+
+  expect moved.shifted + moved.passed <= displaced * 8
+  if bytes_by_hand(before, changes) is some(bytes) { expect moved.bytes() <= bytes }
+
+  list.apply(undo)
+  expect list.list() == before.list()
 }
 
 test "an undo has a change for each of the batch's, and its own undo is that batch" {
