@@ -86,10 +86,11 @@ internal fn Chain.apply(edit self, sorted: any Sorted<T>, size: Size) -> Copies 
   claim @bits == old @bits and identical(@items(), patched((old self).items(), changes))
   claim result.add_up_to(batch_copies(changes, old @size, @ring_size()))
 
-  if @copies_fewer_in_turn(sorted, than: sorted.displaced(@size)) {
+  displaced = sorted.displaced(@size)
+  if @copies_fewer_in_turn(sorted, than: displaced) {
     @apply_in_turn(sorted)
   } else {
-    @apply_in_one_pass(sorted, size)
+    @apply_in_one_pass(sorted, size, displaced)
   }
 }
 
@@ -248,8 +249,14 @@ fn Chain.replace(edit self, start: Size, end: Size, records: [T]) -> Copies {
 
 // Moves each kept record straight to its new position, if that's not where it is. The runs that go
 // toward the front go first, from the front, and then the others from the back, so that no record
-// is overwritten before it's been read. `size` is the size after the batch.
-fn Chain.apply_in_one_pass(edit self, sorted: any Sorted<T>, size: Size) -> Copies {
+// is overwritten before it's been read. `size` is the size after the batch, and `displaced` is how
+// many records it moves, which only affects the speed.
+fn Chain.apply_in_one_pass(
+  edit self,
+  sorted: any Sorted<T>,
+  size: Size,
+  displaced: Size,
+) -> Copies {
   spec changes = sorted.changes()
   spec before = (old self).items()
   spec ring_size = (old self).ring_size()
@@ -285,7 +292,7 @@ fn Chain.apply_in_one_pass(edit self, sorted: any Sorted<T>, size: Size) -> Copi
     change = sorted.at(index)
     distance += change.growth()
     if distance < 0 {
-      copies.add(@move(change.end, sorted.kept_end(index + 1, old_size), distance))
+      copies.add(@move(change.end, sorted.kept_end(index + 1, old_size), distance, displaced))
     }
 
     proof lowered_runs_stay(earlier, @items(), before, changes, index)
@@ -305,7 +312,7 @@ fn Chain.apply_in_one_pass(edit self, sorted: any Sorted<T>, size: Size) -> Copi
     proof batch.run_stays_inside(changes, index, old_size)
     change = sorted.at(index)
     if distance > 0 {
-      copies.add(@move(change.end, sorted.kept_end(index + 1, old_size), distance))
+      copies.add(@move(change.end, sorted.kept_end(index + 1, old_size), distance, displaced))
     }
 
     distance -= change.growth()

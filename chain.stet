@@ -535,7 +535,7 @@ fn Chain.slide(edit self, front_end: Size, back_start: Size, distance: Int) -> C
 }
 
 // Slides the records of the rings from `start` up to `end`, apart from the leading one's.
-inline fn Chain.pass_along(edit self, start: Size, end: Size, distance: Int) {
+inline fn Chain.pass_along(edit self, start: Size, end: Size, distance: Int, in_batch: Size = 0) {
   spec from = (if distance > 0 { start } else { start + 1 }) << old @bits
   spec to = (if distance > 0 { end - 1 } else { end }) << old @bits
   proved require start < end <= @rings.size
@@ -546,7 +546,7 @@ inline fn Chain.pass_along(edit self, start: Size, end: Size, distance: Int) {
   claim @has_moved(old self, 0, if from < to { min(from, from + distance) } else { @capacity() }, 0)
   claim @has_moved(old self, max(to, to + distance), @capacity(), 0)
 
-  passing.pass_along(edit @rings[start..end], distance, @record_bytes)
+  passing.pass_along(edit @rings[start..end], distance, @record_bytes, in_batch)
   prove every position in from..to {
     identical(@cell(position + distance), (old self).cell(position))
   } by {

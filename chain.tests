@@ -343,7 +343,7 @@ test "one pass gives what a plain list would, and copies just the records that i
   for changes in pairs_of_changes(size, [0, 1, 6]) {
     var chain = copy before
     plain = plain_result(size, changes)
-    copies = chain.apply_in_one_pass(batch.AsGiven { given: changes }, plain.size)
+    copies = chain.apply_in_one_pass(batch.AsGiven { given: changes }, plain.size, displaced: 0)
     expect contents(chain) == plain
     expect copies == observed(before, chain)
     expect chain.rings.size <= chain.size.ceil_div(4) + 1
@@ -432,7 +432,7 @@ test "whole rings move any distance by passing on the rest, and copy just what t
     (start, end) = (8 * first, 8 * (first + count))
     for distance in numbers(-start, 0) + numbers(1, 57 - end) {
       (copied, reported) = carried(layouts, start, end, distance, (edit chain) => {
-        chain.carry_rings(first, count, distance)
+        chain.carry_rings(first, count, distance, in_batch: 0)
       })
 
       expect copied == reported
@@ -465,7 +465,7 @@ test "a run of any length moves with no more copies than it has records" (picks:
   distance = picks[2] % (8193 - (end - start)) - start
   if distance == 0 { return }
   (copied, reported) = carried(layouts, start, end, distance, (edit chain) => {
-    copies = chain.move(start, end, distance)
+    copies = chain.move(start, end, distance, in_batch: 0)
     copies.shifted + copies.passed
   })
 

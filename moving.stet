@@ -68,8 +68,9 @@ pub spec fn beside(start: Int, count: Int, distance: Int, ring_size: Int) -> Int
 }
 
 // Moves the records from `start` up to `end` by any distance but 0, beginning at the leading end.
-// The positions that they leave or cross may then hold anything.
-fn Chain.move(edit self, start: Size, end: Size, distance: Int) -> Copies {
+// The positions that they leave or cross may then hold anything. `in_batch` is how many records the
+// whole batch moves, which only affects how many cores are used.
+fn Chain.move(edit self, start: Size, end: Size, distance: Int, in_batch: Size) -> Copies {
   proved require distance != 0 and start <= end <= @size <= max_size
   proved require 0 <= start + distance and end + distance <= @size
   claim never panics
@@ -94,7 +95,7 @@ fn Chain.move(edit self, start: Size, end: Size, distance: Int) -> Copies {
 
     count = @leading_piece(low, high, distance)
     from = if distance > 0 { high - count } else { low }
-    copies.add(@move_piece(from, count, distance))
+    copies.add(@move_piece(from, count, distance, in_batch))
     if distance > 0 { high -= count } else { low += count }
   }
 
@@ -117,7 +118,13 @@ inline fn Chain.leading_piece(self, start: Size, end: Size, distance: Int) -> Si
 }
 
 // Moves a piece in whichever way copies the least.
-inline fn Chain.move_piece(edit self, start: Size, count: Size, distance: Int) -> Copies {
+inline fn Chain.move_piece(
+  edit self,
+  start: Size,
+  count: Size,
+  distance: Int,
+  in_batch: Size,
+) -> Copies {
   proved require count > 0 and distance != 0 and start + count <= @size <= max_size
   proved require 0 <= start + distance and start + count + distance <= @size
   proved require (@is_in_one_ring(start, count) and @is_in_one_ring(start + distance, count))
@@ -130,7 +137,7 @@ inline fn Chain.move_piece(edit self, start: Size, count: Size, distance: Int) -
     if stays_in_ring { return Copies { shifted: @shift(start, count, distance) } }
     Copies { passed: @transfer(start, count, distance) }
   } else if count >= @ring_size() {
-    Copies { passed: @carry_rings(@ring_of(start), @ring_of(count), distance) }
+    Copies { passed: @carry_rings(@ring_of(start), @ring_of(count), distance, in_batch) }
   } else if stays_in_ring {
     Copies { shifted: @carry_in_ring(start, count, distance) }
   } else {
@@ -178,7 +185,7 @@ fn Chain.carry_across(edit self, start: Size, count: Size, distance: Int) -> Siz
 
 // Moves the records of `count` whole rings, and returns how many were copied. As in a range edit,
 // the rings cover most of the distance by changing places, and only the rest is passed along.
-fn Chain.carry_rings(edit self, first: Size, count: Size, distance: Int) -> Size {
+fn Chain.carry_rings(edit self, first: Size, count: Size, distance: Int, in_batch: Size) -> Size {
   spec start = first << old @bits
   spec end = (first + count) << old @bits
   proved require count > 0 and distance != 0 and end <= @size <= max_size
@@ -199,7 +206,7 @@ fn Chain.carry_rings(edit self, first: Size, count: Size, distance: Int) -> Size
   if rest == 0 { return 0 }
   row = @ring_of((first << @bits) + distance)
   if not is_rounded_up {
-    @pass_along(row, row + count + 1, rest * distance.sign())
+    @pass_along(row, row + count + 1, rest * distance.sign(), in_batch)
     return rest * count
   }
 
@@ -208,11 +215,11 @@ fn Chain.carry_rings(edit self, first: Size, count: Size, distance: Int) -> Size
   across = (count << @bits) + rest
   if distance > 0 {
     @rings[row].turn(excess)
-    @pass_along(row, row + count + 1, -excess)
+    @pass_along(row, row + count + 1, -excess, in_batch)
     _ = @transfer(row << @bits, excess, across)
   } else {
     @rings[row + count].turn(-excess)
-    @pass_along(row, row + count + 1, excess)
+    @pass_along(row, row + count + 1, excess, in_batch)
     _ = @transfer((row << @bits) + across, excess, -across)
   }
 

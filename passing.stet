@@ -29,6 +29,10 @@ const shared_pass_bytes = 512 << 10
 const part_rings = 24
 const max_parts = 8
 
+// A batch cuts the list into shorter rows, where separate calls would each pass through one long
+// one. To keep up with them, it shares those rows too, if they're long enough together.
+const batch_part_rings = 4
+
 // A single record's pass asks for the one that it will meet this many rings later. The slots that
 // it visits in a shorter row stay in the cache from one edit to the next.
 const single_rings_ahead = 24
@@ -88,9 +92,16 @@ pub inline fn pass_one_back<T: Plain>(edit rings: [Ring<T>], record: T) -> T {
 }
 
 // Moves each ring's records by `distance`, so that some go to its neighbor. The ring at the leading
-// end only receives, and must have made room already. `record_bytes` only affects the speed.
-// It isn't `pub`, since each user's release would then prove its `proved require` all over again.
-internal fn pass_along<T: Plain>(edit rings: [Ring<T>], distance: Int, record_bytes: Size) {
+// end only receives, and must have made room already. `in_batch` is how many records change their
+// positions in the batch that this is part of, if any. That and `record_bytes` only affect the
+// speed. It isn't `pub`, since each user's release would then prove its `proved require` all over
+// again.
+internal fn pass_along<T: Plain>(
+  edit rings: [Ring<T>],
+  distance: Int,
+  record_bytes: Size,
+  in_batch: Size = 0,
+) {
   require not rings.is_empty(), 0 < distance.abs() < rings[0].size()
   proved require is_row(rings, distance)
   claim has_passed(rings, old rings, distance)
@@ -98,11 +109,13 @@ internal fn pass_along<T: Plain>(edit rings: [Ring<T>], distance: Int, record_by
   claim terminates
 
   bytes = max(record_bytes, 1)
-  is_shared = rings.size >= 2 * part_rings
-    and rings.size * rings[0].size() >= shared_row_bytes / bytes
+  is_long_batch = in_batch > 0 and in_batch >= shared_row_bytes / bytes
+  least_rings = if is_long_batch { batch_part_rings } else { part_rings }
+  is_shared = rings.size >= 2 * least_rings
+    and (is_long_batch or rings.size * rings[0].size() >= shared_row_bytes / bytes)
     and rings.size * distance.abs() >= shared_pass_bytes / bytes
   if is_shared {
-    pass_in_parts(edit rings, distance, bytes)
+    pass_in_parts(edit rings, distance, bytes, least_rings)
   } else {
     pass_on_one_core(edit rings, distance, bytes)
   }
@@ -110,15 +123,15 @@ internal fn pass_along<T: Plain>(edit rings: [Ring<T>], distance: Int, record_by
 
 // Cuts the row into parts for several cores. A part can't write to the next one, so it holds back
 // the records that leave it, and those are delivered once every part has made room.
-fn pass_in_parts<T: Plain>(edit rings: [Ring<T>], distance: Int, bytes: Size) {
-  proved require is_row(rings, distance) and bytes > 0
+fn pass_in_parts<T: Plain>(edit rings: [Ring<T>], distance: Int, bytes: Size, least_rings: Size) {
+  proved require is_row(rings, distance) and bytes > 0 and 0 < least_rings <= part_rings
   claim has_passed(rings, old rings, distance)
   claim never panics
   claim terminates
 
   count = distance.abs()
   leaving = first_leaving(distance)
-  part_size = max(rings.size.ceil_div(max_parts), part_rings)
+  part_size = max(rings.size.ceil_div(max_parts), least_rings)
   parts = rings.size.ceil_div(part_size)
   leading_part = behind_leader(0, parts, distance)
 

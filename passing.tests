@@ -31,9 +31,14 @@ fn numbered(ring_count: Size, ring_size: Size, turn: Int) -> List<Ring<Int>> {
 }
 
 // Rings are equal only if their heads and all their slots are.
-fn expect_same_as_plain(before: List<Ring<Int>>, distance: Int, record_bytes: Size) {
+fn expect_same_as_plain(
+  before: List<Ring<Int>>,
+  distance: Int,
+  record_bytes: Size,
+  in_batch: Size = 0,
+) {
   var fast = copy before, plain = copy before
-  pass_along(edit fast, distance, record_bytes)
+  pass_along(edit fast, distance, record_bytes, in_batch)
   plain_pass_along(edit plain, distance)
   expect fast == plain
 }
@@ -58,6 +63,12 @@ test "a row that's too large for the cache gives the plain version's rings" {
 test "a row that's shared among cores gives the plain version's rings" {
   before = numbered(each(47, 48, 49, 72, 192, 193, 250), 128, each(0, 37))
   expect_same_as_plain(before, each(1, -1) * each(1, 63, 64, 127), record_bytes: 1 << 20)
+}
+
+test "so does a shorter row that's shared because its batch is long" {
+  before = numbered(each(7, 8, 9, 32, 33, 47), 128, each(0, 37))
+  distance = each(1, -1) * each(1, 63, 64, 127)
+  expect_same_as_plain(before, distance, record_bytes: 1 << 17, in_batch: 1000)
 }
 
 test "generated rows give the plain version's rings" (rings: u8, turn: u8, pick: i8, scale: u8) {

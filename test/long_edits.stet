@@ -1,7 +1,8 @@
-// Makes range edits in a list that's long enough for them to use several cores, and prints all
-// that a caller can see of them. test/cores.sh compares what it prints on different numbers.
+// Makes range edits and batches in a list that's long enough for them to use several cores, and
+// prints all that a caller can see of them. test/cores.sh compares what it prints on different
+// numbers.
 import random
-import ringlist { Moved, RingList }
+import ringlist { Change, Moved, RingList }
 
 type Record = [Int; 8]
 
@@ -46,6 +47,19 @@ fn main() {
     removed = list.remove_range(start, start + count)
     print_edit(list, removed)
     shared_edits += [inserted, removed].count(moved => moved.passed >= shared_pass_bytes)
+  }
+
+  // The runs between these changes go from about 50 rings down to about 4.
+  for count in 3..=36 by 3 {
+    changes = List.filled_by(count, i => {
+      start = i * size / count + rng.below(1000)
+      Change { start, end: start + rng.below(4096), records: numbered(-size, rng.below(8192)) }
+    })
+
+    applied = list.apply_with_undo(changes)
+    print_edit(list, applied.moved)
+    undone = list.apply(applied.undo)
+    print_edit(list, undone)
   }
 
   if shared_edits < rounds { fail TooFewShared { edits: shared_edits } }
