@@ -457,6 +457,21 @@ test "a piece of a ring copies itself or what's beside its path, whichever is le
   }
 }
 
+test "every run that's carried copies no more records than it has, and none unreported" {
+  layouts = two_layouts(40)
+  start = each(0..40)
+  for end in start..=40 {
+    for distance in numbers(-start, 0) + numbers(1, 41 - end) {
+      (copied, reported) = carried(layouts, start, end, distance, (edit chain) => {
+        copies = chain.carry_run(start, end, distance, in_batch: 0)
+        copies.shifted + copies.passed
+      })
+
+      expect copied <= reported <= end - start
+    }
+  }
+}
+
 test "a run of any length moves with no more copies than it has records" (picks: [u16; 3]) {
   bits = each(6, 9, 10)
   layouts = [numbered(bits, 8192, 0), numbered(bits, 8192, 77)]

@@ -2,13 +2,21 @@
 // it turns and rearranges the rings, so that most of the records stay where they are in memory.
 part of chain
 
-// Fewer records than this are quicker to copy than to move in any other way. It isn't in bytes,
-// since `record_bytes` mustn't change what's copied.
-const long_piece = 512
+// A shorter run is quicker to copy than to move in any other way, and so is one of up to half a
+// ring. It isn't in bytes, since `record_bytes` mustn't change what's copied.
+const long_run = 512
 
-// What moving the records from `start` up to `end` copies. It goes a piece at a time, from the
-// leading end.
+// What moving the records from `start` up to `end` copies.
 pub spec fn run_copies(start: Int, end: Int, distance: Int, ring_size: Int) -> Int {
+  require start <= end, ring_size > 0
+  claim 0 <= result <= end - start
+
+  if end - start < long_run or 2 * (end - start) <= ring_size { return end - start }
+  carrying_copies(start, end, distance, ring_size)
+}
+
+// A long run goes a piece at a time, from the leading end.
+pub spec fn carrying_copies(start: Int, end: Int, distance: Int, ring_size: Int) -> Int {
   require ring_size > 0
   claim 0 <= result <= max(end - start, 0)
   decreases end - start
@@ -22,17 +30,17 @@ pub spec fn run_copies(start: Int, end: Int, distance: Int, ring_size: Int) -> I
   }
 
   piece_copies(from, count, distance, ring_size)
-    + run_copies(rest_start, rest_end, distance, ring_size)
+    + carrying_copies(rest_start, rest_end, distance, ring_size)
 }
 
-// A piece is a long row of whole rings, or else is in one ring and goes to one ring.
+// A piece is a row of whole rings, or else is in one ring and goes to one ring.
 pub spec fn piece_size(start: Int, end: Int, distance: Int, ring_size: Int) -> Int {
   require start < end, ring_size > 0
   claim 0 < result <= end - start
 
   edge = if distance > 0 { end } else { start }
   in_whole_rings = end - start - wrapped(end - start, ring_size)
-  if wrapped(edge, ring_size) == 0 and in_whole_rings >= long_piece { return in_whole_rings }
+  if wrapped(edge, ring_size) == 0 and in_whole_rings > 0 { return in_whole_rings }
   room = if distance > 0 {
     min(wrapped(end - 1, ring_size), wrapped(end - 1 + distance, ring_size)) + 1
   } else {
@@ -46,7 +54,6 @@ pub spec fn piece_copies(start: Int, count: Int, distance: Int, ring_size: Int) 
   require count > 0, ring_size > 0
   claim 0 <= result <= count
 
-  if count < long_piece { return count }
   if count < ring_size { return min(count, beside(start, count, distance, ring_size)) }
   rings_copies(count / ring_size, distance, ring_size)
 }
@@ -67,16 +74,81 @@ pub spec fn beside(start: Int, count: Int, distance: Int, ring_size: Int) -> Int
     + (ring_size - 1 - wrapped(max(start, start + distance) + count - 1, ring_size))
 }
 
-// Moves the records from `start` up to `end` by any distance but 0, beginning at the leading end.
-// The positions that they leave or cross may then hold anything. `in_batch` is how many records the
-// whole batch moves, which only affects how many cores are used.
-fn Chain.move(edit self, start: Size, end: Size, distance: Int, in_batch: Size) -> Copies {
+// Moves the records from `start` up to `end` by any distance but 0. The positions that they leave
+// or cross may then hold anything. `in_batch` is how many records the whole batch moves, which only
+// affects how many cores are used.
+inline fn Chain.move(edit self, start: Size, end: Size, distance: Int, in_batch: Size) -> Copies {
+  proved require distance != 0 and start <= end <= @size <= max_size
+  proved require 0 <= start + distance and end + distance <= @size
+  claim @has_carried(old self, start, end, distance)
+  claim result.add_up_to(run_copies(start, end, distance, 1 << @bits))
+
+  if end - start < long_run or 2 * (end - start) <= @ring_size() {
+    @copy_run(start, end, distance)
+  } else {
+    @carry_run(start, end, distance, in_batch)
+  }
+}
+
+// Copies the records from `start` up to `end` by any distance but 0, beginning at the leading end.
+// Each piece is in one ring, and goes to one ring.
+fn Chain.copy_run(edit self, start: Size, end: Size, distance: Int) -> Copies {
+  proved require distance != 0 and start <= end <= @size
+  proved require 0 <= start + distance and end + distance <= @size
+  claim never panics
+  claim terminates
+  claim @has_copied(old self, start, end, distance) and result.add_up_to(end - start)
+
+  var copies = Copies {}, left = end - start
+  while left > 0 {
+    invariant 0 <= left <= end - start and copies.add_up_to(end - start - left)
+    invariant if distance > 0 {
+      @has_copied(old self, start + left, end, distance)
+    } else {
+      @has_copied(old self, start, end - left, distance)
+    }
+
+    decreases left
+
+    (from, count) = if distance > 0 {
+      last = start + left - 1
+      piece = min(left, min(@offset_of(last), @offset_of(last + distance)) + 1)
+      (last + 1 - piece, piece)
+    } else {
+      first = end - left
+      (first, min(left, @ring_size() - max(@offset_of(first), @offset_of(first + distance))))
+    }
+
+    if @ring_of(from) == @ring_of(from + distance) {
+      copies.shifted += @shift(from, count, distance)
+    } else {
+      copies.passed += @transfer(from, count, distance)
+    }
+
+    left -= count
+  }
+
+  copies
+}
+
+// Like `transfer`, for records that stay in their ring.
+fn Chain.shift(edit self, start: Size, count: Size, distance: Int) -> Size {
+  proved require @is_in_one_ring(start, count)
+    and @is_in_one_ring(start + distance, count)
+    and ring_number(start, @bits) == ring_number(start + distance, @bits)
+  claim result == count and @has_copied(old self, start, start + count, distance)
+
+  @rings[@ring_of(start)].shift(@offset_of(start), count, distance)
+}
+
+// Moves a run a piece at a time, beginning at the leading end, with as few copies as each needs.
+fn Chain.carry_run(edit self, start: Size, end: Size, distance: Int, in_batch: Size) -> Copies {
   proved require distance != 0 and start <= end <= @size <= max_size
   proved require 0 <= start + distance and end + distance <= @size
   claim never panics
   claim terminates
   claim @has_carried(old self, start, end, distance)
-  claim result.add_up_to(run_copies(start, end, distance, @ring_size()))
+  claim result.add_up_to(carrying_copies(start, end, distance, 1 << @bits))
 
   // The records from `low` up to `high` have yet to move.
   var copies = Copies {}, low = start, high = end
@@ -89,13 +161,14 @@ fn Chain.move(edit self, start: Size, end: Size, distance: Int, in_batch: Size) 
     }
 
     invariant copies.add_up_to(
-      run_copies(start, end, distance, 1 << @bits) - run_copies(low, high, distance, 1 << @bits)
+      carrying_copies(start, end, distance, 1 << @bits)
+        - carrying_copies(low, high, distance, 1 << @bits)
     )
     decreases high - low
 
     count = @leading_piece(low, high, distance)
     from = if distance > 0 { high - count } else { low }
-    copies.add(@move_piece(from, count, distance, in_batch))
+    copies.add(@carry_piece(from, count, distance, in_batch))
     if distance > 0 { high -= count } else { low += count }
   }
 
@@ -103,12 +176,12 @@ fn Chain.move(edit self, start: Size, end: Size, distance: Int, in_batch: Size) 
 }
 
 // How many records at the leading end of a range can move together.
-inline fn Chain.leading_piece(self, start: Size, end: Size, distance: Int) -> Size {
+fn Chain.leading_piece(self, start: Size, end: Size, distance: Int) -> Size {
   proved require start < end <= max_size and 0 <= start + distance <= max_size
   claim result == piece_size(start, end, distance, 1 << @bits)
 
   in_whole_rings = @ring_of(end - start) << @bits
-  if in_whole_rings >= long_piece and @offset_of(if distance > 0 { end } else { start }) == 0 {
+  if in_whole_rings > 0 and @offset_of(if distance > 0 { end } else { start }) == 0 {
     in_whole_rings
   } else if distance > 0 {
     min(end - start, min(@offset_of(end - 1), @offset_of(end - 1 + distance)) + 1)
@@ -117,28 +190,18 @@ inline fn Chain.leading_piece(self, start: Size, end: Size, distance: Int) -> Si
   }
 }
 
-// Moves a piece in whichever way copies the least.
-inline fn Chain.move_piece(
-  edit self,
-  start: Size,
-  count: Size,
-  distance: Int,
-  in_batch: Size,
-) -> Copies {
+// Moves a row of whole rings, or records that are in one ring and go to one ring.
+fn Chain.carry_piece(edit self, start: Size, count: Size, distance: Int, in_batch: Size) -> Copies {
   proved require count > 0 and distance != 0 and start + count <= @size <= max_size
   proved require 0 <= start + distance and start + count + distance <= @size
   proved require (@is_in_one_ring(start, count) and @is_in_one_ring(start + distance, count))
-    or (count >= long_piece and wrapped(start, 1 << @bits) == 0 == wrapped(count, 1 << @bits))
+    or wrapped(start, 1 << @bits) == 0 == wrapped(count, 1 << @bits)
   claim @has_carried(old self, start, start + count, distance)
   claim result.add_up_to(piece_copies(start, count, distance, 1 << @bits))
 
-  stays_in_ring = @ring_of(start) == @ring_of(start + distance)
-  if count < long_piece {
-    if stays_in_ring { return Copies { shifted: @shift(start, count, distance) } }
-    Copies { passed: @transfer(start, count, distance) }
-  } else if count >= @ring_size() {
+  if count >= @ring_size() {
     Copies { passed: @carry_rings(@ring_of(start), @ring_of(count), distance, in_batch) }
-  } else if stays_in_ring {
+  } else if @ring_of(start) == @ring_of(start + distance) {
     Copies { shifted: @carry_in_ring(start, count, distance) }
   } else {
     Copies { passed: @carry_across(start, count, distance) }
@@ -224,14 +287,4 @@ fn Chain.carry_rings(edit self, first: Size, count: Size, distance: Int, in_batc
   }
 
   excess * (count + 1)
-}
-
-// Like `transfer`, for records that stay in their ring.
-fn Chain.shift(edit self, start: Size, count: Size, distance: Int) -> Size {
-  proved require @is_in_one_ring(start, count)
-    and @is_in_one_ring(start + distance, count)
-    and ring_number(start, @bits) == ring_number(start + distance, @bits)
-  claim result == count and @has_copied(old self, start, start + count, distance)
-
-  @rings[@ring_of(start)].shift(@offset_of(start), count, distance)
 }

@@ -483,7 +483,7 @@ test "a batch copies no more of a run than one call would, but for its ends" (sk
 }
 
 test "a batch that moves long runs does what a plain list would" (sketches: Sketches, scale: u8) {
-  // Rings of 1,024 are long enough for a piece of one to be moved without copying it.
+  // Only a run of 512 records or more is moved without copying all of it.
   var before = RingList<Int>.new(record_bytes: 8)
   before.extend(numbers(-33_000, 0))
   for at in 0..30_000 by 3000 { before.remove_range(at, at + 70) }  // This turns the rings.
