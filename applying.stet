@@ -174,7 +174,7 @@ fn Chain.apply_in_turn(edit self, sorted: any Sorted<T>) -> Copies {
     proof copies_only_grow(changes, index, before.size, @ring_size())
     change = sorted.at(index)
     end = change.end - (dropped << @bits)
-    dropped -= @droppable_rings(change)
+    if dropped > 0 { dropped -= @droppable_rings(change) }
     copies.add(@replace(change.start - (dropped << @bits), end, change.records))
   }
 
@@ -182,7 +182,7 @@ fn Chain.apply_in_turn(edit self, sorted: any Sorted<T>) -> Copies {
 }
 
 // Drops whole rings from inside the changes' ranges, which copies nothing, and returns how many.
-fn Chain.drop_early(edit self, sorted: any Sorted<T>) -> Size {
+inline fn Chain.drop_early(edit self, sorted: any Sorted<T>) -> Size {
   spec changes = sorted.changes()
   spec before = (old self).items()
   proved require @can_apply(changes)
@@ -211,10 +211,11 @@ fn Chain.drop_early(edit self, sorted: any Sorted<T>) -> Size {
 
 // How many whole rings can leave a change's range ahead of its turn. It's still left to remove a
 // ring's worth or more than it inserts, so that it copies just what it would have.
-fn Chain.droppable_rings(self, change: Change<T>) -> Size {
+inline fn Chain.droppable_rings(self, change: Change<T>) -> Size {
   proved require 0 <= change.start <= change.end <= max_size
   claim result == rings_to_drop(change, @bits)
 
+  if (change.end - change.start) >> @bits < 2 { return 0 }
   max((-change.growth() >> @bits) - 1, 0)
 }
 
