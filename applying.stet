@@ -172,6 +172,7 @@ fn Chain.apply_in_turn(edit self, sorted: any Sorted<T>) -> Copies {
 
     proof batch.run_stays_inside(changes, index, before.size)
     proof copies_only_grow(changes, index, before.size, @ring_size())
+    proof turn_is_unchanged(before, changes, index, @bits)
     change = sorted.at(index)
     end = change.end - (dropped << @bits)
     if dropped > 0 { dropped -= @droppable_rings(change) }
@@ -201,7 +202,11 @@ inline fn Chain.drop_early(edit self, sorted: any Sorted<T>) -> Size {
     change = sorted.at(index)
     count = @droppable_rings(change)
     if count > 0 {
-      _ = @close_rings((@rings_for(change.start) - dropped) << @bits, count)
+      cut = (@rings_for(change.start) - dropped) << @bits
+      prove cut + (dropped << @bits) == first_cut(change, @bits)
+      spec earlier = @items()
+      _ = @close_rings(cut, count)
+      prove identical(@items(), earlier[..cut] + earlier[cut + (count << @bits)..])
       dropped += count
     }
   }
@@ -358,6 +363,8 @@ internal fn Chain.apply_in_rebuild(edit self, sorted: any Sorted<T>, bits: RingB
       kept_end = sorted.kept_end(next, size)
       if position < kept_end {
         run = ring.run(position, min(kept_end, ring_end) - position)
+        proof run_is_kept(changes, size, next, position)
+        prove identical(ring, (old self).rings[index])
         prove identical(run, before[position..position + run.size])
         @append(run)
         position += run.size

@@ -226,7 +226,8 @@ fn Chain.carry_across(edit self, start: Size, count: Size, distance: Int) -> Siz
   proved require @is_in_one_ring(start, count)
     and @is_in_one_ring(start + distance, count)
     and ring_number(start, @bits) != ring_number(start + distance, @bits)
-    and count > 0
+  proved require count > 0 and max(start, start + distance) + count <= max_size
+  claim never panics
   claim @has_carried(old self, start, start + count, distance)
   claim result == min(count, beside(start, count, distance, 1 << @bits))
 
@@ -239,10 +240,32 @@ fn Chain.carry_across(edit self, start: Size, count: Size, distance: Int) -> Siz
   source = @ring_of(start)
   target = @ring_of(start + distance)
   gap = (target - source) << @bits
-  _ = if distance > 0 { @transfer(low - front, front, gap) } else { @transfer(high, back, gap) }
-  @rings[source].turn(distance - gap)
-  _ = if distance > 0 { @transfer(high, back, -gap) } else { @transfer(low - front, front, -gap) }
-  @rings.swap(source, target)
+  proof in_ring_order(start, start + distance, @bits)
+  prove back == (1 << @bits) - wrapped(high - count, 1 << @bits) - count
+  proof ring_is_whole(source, @bits)
+  proof ring_is_whole(target, @bits)
+
+  // The piece's ring gives up what's behind the piece, and turns to take what's ahead of it.
+  (behind, behind_count, ahead, ahead_count) = if distance > 0 {
+    (low - front, front, high, back)
+  } else {
+    (high, back, low - front, front)
+  }
+
+  _ = @transfer(behind, behind_count, gap)
+  prove @has_moved(old self, behind, behind + behind_count, gap)
+  prove @has_moved(old self, ahead, ahead + ahead_count, 0)
+  prove @has_moved(old self, start, start + count, 0)
+  @turn_ring(source, distance - gap)
+  prove @has_moved(old self, behind, behind + behind_count, gap)
+  prove @has_moved(old self, ahead, ahead + ahead_count, 0)
+  _ = @transfer(ahead, ahead_count, -gap)
+  prove @has_moved(old self, behind, behind + behind_count, gap)
+  prove @has_moved(old self, ahead, ahead + ahead_count, -gap)
+  prove @has_moved(old self, start, start + count, distance - gap)
+  prove @has_moved(old self, 0, low - front, 0)
+  prove @has_moved(old self, high + back, @capacity(), 0)
+  @swap_rings(source, target)
   front + back
 }
 
@@ -250,41 +273,107 @@ fn Chain.carry_across(edit self, start: Size, count: Size, distance: Int) -> Siz
 // the rings cover most of the distance by changing places, and only the rest is passed along.
 fn Chain.carry_rings(edit self, first: Size, count: Size, distance: Int, in_batch: Size) -> Size {
   spec start = first << old @bits
-  spec end = (first + count) << old @bits
-  proved require count > 0 and distance != 0 and end <= @size <= max_size
+  spec end = start + (count << old @bits)
+  proved require count > 0 and end <= @size <= max_size
   proved require 0 <= start + distance and end + distance <= @size
+  claim never panics
   claim @has_carried(old self, start, end, distance)
   claim result == rings_copies(count, distance, 1 << @bits)
 
-  rest = @offset_of(distance.abs())
-  excess = @ring_size() - rest
-  is_rounded_up = excess * (count + 1) < rest * count
-  steps = @ring_of(distance.abs()) + Int(is_rounded_up)
+  steps = if distance > 0 { @ring_of(distance) } else { -@ring_of(-distance) }
+  rest = distance - (steps << @bits)
+  @step_rings(first, count, steps)
+  if rest == 0 { return 0 }
+
+  excess = @ring_size() - rest.abs()
+  if excess * (count + 1) < rest.abs() * count {
+    @slide_rings_by_excess(first + steps, count, rest, in_batch)
+    return excess * (count + 1)
+  }
+
+  row = first + steps - Int(rest < 0)
+  @pass_along(row, row + count + 1, rest, in_batch)
+  rest.abs() * count
+}
+
+// Moves the records of `count` whole rings by most of a ring. They go a whole step, and pass the
+// excess back. That step takes the ring that they'll only partly fill to the trailing end, where it
+// turns to make room for the excess, and then gives its own records back.
+fn Chain.slide_rings_by_excess(edit self, first: Size, count: Size, distance: Int, in_batch: Size) {
+  spec start = first << old @bits
+  spec end = start + (count << old @bits)
+  proved require count > 0 and 1 << @bits < 2 * distance.abs() and distance.abs() < 1 << @bits
+  proved require end <= @size <= max_size and 0 <= start + distance and end + distance <= @size
+  claim never panics
+  claim @has_carried(old self, start, end, distance)
+
+  excess = @ring_size() - distance.abs()
+  across = (count << @bits) + distance.abs()
   if distance > 0 {
+    proof ring_is_whole(first, @bits)
+    proof ring_is_whole(first + count, @bits)
+    @step_rings(first, count, 1)
+    @turn_ring(first, -distance)
+    @pass_along(first, first + count + 1, -excess, in_batch)
+    _ = @transfer(first << @bits, excess, across)
+  } else {
+    last = first + count - 1
+    proof ring_is_whole(first - 1, @bits)
+    proof ring_is_whole(last, @bits)
+    @step_rings(first, count, -1)
+    @turn_ring(last, -distance)
+    @pass_along(first - 1, last + 1, excess, in_batch)
+    _ = @transfer((last << @bits) - distance, excess, -across)
+  }
+}
+
+// Moves `count` rings by `steps` places. Those that were in the way go to the trailing end.
+fn Chain.step_rings(edit self, first: Size, count: Size, steps: Int) {
+  spec start = first << old @bits
+  spec end = start + (count << old @bits)
+  spec gap = steps << old @bits
+  proved require 0 <= first + steps and first + count + max(steps, 0) <= @rings.size
+  claim @has_carried(old self, start, end, gap)
+  claim @has_moved(old self, end, end + gap, start - end)
+  claim @has_moved(old self, start + gap, start, end - start)
+
+  if steps > 0 {
     @rings[first..first + count + steps].rotate_right(steps)
   } else {
-    @rings[first - steps..first + count].rotate_left(steps)
+    @rings[first + steps..first + count].rotate_left(-steps)
   }
 
-  if rest == 0 { return 0 }
-  row = @ring_of((first << @bits) + distance)
-  if not is_rounded_up {
-    @pass_along(row, row + count + 1, rest * distance.sign(), in_batch)
-    return rest * count
-  }
+  proof rings_have_moved(self, old self, first, first + count, steps)
+  proof rings_have_moved(self, old self, 0, first + min(steps, 0), 0)
+  proof rings_have_moved(self, old self, first + count + max(steps, 0), @rings.size, 0)
+  proof rings_have_moved(self, old self, first + count, first + count + steps, -count)
+  proof rings_have_moved(self, old self, first + steps, first, count)
+}
 
-  // The rings went too far, and pushed out the ring that the run only partly fills. That's now at
-  // the trailing end, where it turns to take the excess, and then gives its own records back.
-  across = (count << @bits) + rest
-  if distance > 0 {
-    @rings[row].turn(excess)
-    @pass_along(row, row + count + 1, -excess, in_batch)
-    _ = @transfer(row << @bits, excess, across)
-  } else {
-    @rings[row + count].turn(-excess)
-    @pass_along(row, row + count + 1, excess, in_batch)
-    _ = @transfer((row << @bits) + across, excess, -across)
-  }
+fn Chain.swap_rings(edit self, a: Size, b: Size) {
+  spec size = 1 << old @bits
+  spec low = min(a, b) << old @bits
+  spec high = max(a, b) << old @bits
+  proved require a < @rings.size and b < @rings.size
+  claim @has_shape_of(old self)
+  claim @has_moved(old self, low, low + size, high - low)
+  claim @has_moved(old self, high, high + size, low - high)
+  claim @has_moved(old self, 0, low, 0) and @has_moved(old self, high + size, @capacity(), 0)
 
-  excess * (count + 1)
+  @rings.swap(a, b)
+  proof rings_have_moved(self, old self, a, a + 1, b - a)
+  proof rings_have_moved(self, old self, b, b + 1, a - b)
+  proof rings_have_moved(self, old self, 0, min(a, b), 0)
+  proof rings_have_moved(self, old self, max(a, b) + 1, @rings.size, 0)
+}
+
+fn Chain.turn_ring(edit self, index: Size, distance: Int) {
+  spec low = index << old @bits
+  spec high = low + (1 << old @bits)
+  proved require index < @rings.size and distance.abs() < 1 << @bits
+  claim @has_shape_of(old self)
+  claim @has_moved(old self, max(low, low - distance), min(high, high - distance), distance)
+  claim @has_moved(old self, 0, low, 0) and @has_moved(old self, high, @capacity(), 0)
+
+  @rings[index].turn(distance)
 }

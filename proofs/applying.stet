@@ -27,6 +27,42 @@ spec fn Chain.has_carried(self, before: Chain<T>, start: Int, end: Int, distance
     and @has_moved(before, max(end, end + distance), @capacity(), 0)
 }
 
+// A ring's positions are side by side.
+proof fn ring_is_whole(index: Int, bits: Int) {
+  require index >= 0, 1 <= bits <= 30
+
+  spec low = index << bits
+  claim every position in low..low + (1 << bits) {
+    ring_number(position, bits) == index and wrapped(position, 1 << bits) == position - low
+  } by {
+    long_step(position - low, index, bits)
+  }
+}
+
+// Rings that change places take their records along.
+proof fn rings_have_moved<T: Plain>(
+  after: Chain<T>,
+  before: Chain<T>,
+  start: Int,
+  end: Int,
+  steps: Int,
+) {
+  require after.has_shape_of(before)
+  require start >= end
+    or (0 <= min(start, start + steps) and max(end, end + steps) <= before.rings.size)
+  require every k in start..end { identical(after.rings[k + steps], before.rings[k]) }
+
+  spec bits = before.bits
+  spec gap = steps << bits
+  claim after.has_moved(before, start << bits, end << bits, gap)
+
+  prove every position in (start << bits) + gap..(end << bits) + gap {
+    identical(after.cell(position), before.cell(position - gap))
+  } by {
+    long_step(min(position, position - gap), steps.abs(), bits)
+  }
+}
+
 // Whether the runs up to and including `index` are as the first half of a pass leaves them: those
 // that go toward the front have gone, and the others are where they were.
 spec fn are_runs_lowered<T: Plain>(
@@ -109,6 +145,14 @@ spec fn dropped_by<T: Plain>(changes: [Change<T>], count: Int, bits: Int) -> Int
   dropped_by(changes, count - 1, bits) + rings_to_drop(changes[count - 1], bits)
 }
 
+// Where the first ring starts that's wholly after a change's start.
+spec fn first_cut<T: Plain>(change: Change<T>, bits: Int) -> Int {
+  require change.start >= 0, 1 <= bits <= 30
+  claim change.start <= result < change.start + (1 << bits)
+
+  ring_number(change.start + (1 << bits) - 1, bits) << bits
+}
+
 // What's left of the records before the change at `index`, once those rings have been dropped.
 spec fn thinned<T: Plain>(items: [T], changes: [Change<T>], index: Int, bits: Int) -> [T] {
   require fits(changes, items.size), 0 <= index <= changes.size, 1 <= bits <= 30
@@ -120,7 +164,7 @@ spec fn thinned<T: Plain>(items: [T], changes: [Change<T>], index: Int, bits: In
   if index == 0 { return items[..end] }
   change = changes[index - 1]
   count = rings_to_drop(change, bits)
-  cut = if count > 0 { change.start + wrapped(-change.start, 1 << bits) } else { change.start }
+  cut = if count > 0 { first_cut(change, bits) } else { change.start }
   thinned(items, changes, index - 1, bits)
     + items[change.start..cut]
     + items[cut + (count << bits)..end]
@@ -136,6 +180,62 @@ spec fn has_kept_rings<T: Plain>(rings: [Ring<T>], chain: Chain<T>, changes: [Ch
 
 spec fn is_removed<T: Plain>(changes: [Change<T>], start: Int, end: Int) -> Bool {
   any index in 0..changes.size { changes[index].start <= start and end <= changes[index].end }
+}
+
+// A ring that holds one of a run's records isn't inside any change's range.
+proof fn run_is_kept<T: Plain>(changes: [Change<T>], size: Int, next: Int, position: Int) {
+  require fits(changes, size), 0 <= next <= changes.size
+  require run_start(changes, next) <= position < run_end(changes, next, size)
+  claim every index in 0..changes.size {
+    not (changes[index].start <= position < changes[index].end)
+  } by {
+    if index < next {
+      batch.are_in_order(changes, size, index, next - 1)
+    } else {
+      batch.are_in_order(changes, size, next, index)
+    }
+  }
+}
+
+// Removing fewer whole rings copies the same, as long as it's still one or more.
+proof fn dropping_is_free(others: Int, at: Int, count: Int, own: Int, earlier: Int, bits: Int) {
+  require 1 <= bits <= 30, earlier >= 0, own >= 0, 0 <= at <= others, count >= 0
+  require own == 0 or count >= 1 << bits
+
+  spec gap = earlier << bits
+  claim range_copies(others + gap, at + gap, count + (own << bits), 1 << bits)
+    == range_copies(others, at, count, 1 << bits)
+
+  spec distance = slide_distance(count, others - at, 1 << bits)
+  long_step(at, earlier, bits)
+  long_step(count, own, bits)
+  prove slide_distance(count + (own << bits), others - at, 1 << bits) == distance
+  if count > 0 { leaving_further_on(at, others, distance, earlier, bits) }
+}
+
+// So a change copies as much in its turn as if nothing had been dropped.
+proof fn turn_is_unchanged<T: Plain>(items: [T], changes: [Change<T>], index: Int, bits: Int) {
+  require fits(changes, items.size), 0 <= index < changes.size, 1 <= bits <= 30
+
+  spec change = changes[index]
+  spec size = items.size + growth_of(changes, changes.size) - growth_of(changes, index + 1)
+  spec earlier = dropped_by(changes, index, bits)
+  spec own = rings_to_drop(change, bits)
+  spec removed = change.end - change.start
+  spec inserted = change.records.size
+  spec start = change.start - (earlier << bits)
+  spec left = size - (dropped_by(changes, index + 1, bits) << bits)
+  claim replacing_copies(left, start, removed - (own << bits), inserted, 1 << bits)
+    == replacing_copies(size, change.start, removed, inserted, 1 << bits)
+
+  batch.run_fits_at_the_end(changes, index + 1, items.size)
+  prove thinned(items, changes, index, bits).size == start
+  if inserted >= removed {
+    dropping_is_free(left, start + removed, inserted - removed, 0, earlier, bits)
+  } else {
+    spec count = removed - inserted - (own << bits)
+    dropping_is_free(left - count, start + inserted, count, own, earlier, bits)
+  }
 }
 
 // No change takes away from what the later ones copy.

@@ -20,6 +20,16 @@ pub proof fn run_fits_at_the_end<T: Plain>(changes: [Change<T>], index: Int, siz
   if index < changes.size { run_fits_at_the_end(changes, index + 1, size) }
 }
 
+// A later change starts and ends no sooner.
+pub proof fn are_in_order<T: Plain>(changes: [Change<T>], size: Int, earlier: Int, later: Int) {
+  require fits(changes, size), 0 <= earlier <= later < changes.size
+  claim changes[earlier].start <= changes[later].start
+    and changes[earlier].end <= changes[later].end
+  decreases later
+
+  if earlier < later { are_in_order(changes, size, earlier, later - 1) }
+}
+
 // Applying an undo to what its batch gave brings back what the batch was given.
 pub proof fn undo_restores<T: Plain>(undo: [Change<T>], items: [T], changes: [Change<T>]) {
   require fits(changes, items.size), is_undo(undo, items, changes)
