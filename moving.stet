@@ -253,17 +253,12 @@ fn Chain.carry_across(edit self, start: Size, count: Size, distance: Int) -> Siz
   }
 
   _ = @transfer(behind, behind_count, gap)
-  prove @has_moved(old self, behind, behind + behind_count, gap)
   prove @has_moved(old self, ahead, ahead + ahead_count, 0)
-  prove @has_moved(old self, start, start + count, 0)
   @turn_ring(source, distance - gap)
-  prove @has_moved(old self, behind, behind + behind_count, gap)
   prove @has_moved(old self, ahead, ahead + ahead_count, 0)
   _ = @transfer(ahead, ahead_count, -gap)
   prove @has_moved(old self, behind, behind + behind_count, gap)
-  prove @has_moved(old self, ahead, ahead + ahead_count, -gap)
   prove @has_moved(old self, start, start + count, distance - gap)
-  prove @has_moved(old self, 0, low - front, 0)
   prove @has_moved(old self, high + back, @capacity(), 0)
   @swap_rings(source, target)
   front + back
@@ -344,8 +339,6 @@ fn Chain.step_rings(edit self, first: Size, count: Size, steps: Int) {
   }
 
   proof rings_have_moved(self, old self, first, first + count, steps)
-  proof rings_have_moved(self, old self, 0, first + min(steps, 0), 0)
-  proof rings_have_moved(self, old self, first + count + max(steps, 0), @rings.size, 0)
   proof rings_have_moved(self, old self, first + count, first + count + steps, -count)
   proof rings_have_moved(self, old self, first + steps, first, count)
 }
@@ -363,8 +356,6 @@ fn Chain.swap_rings(edit self, a: Size, b: Size) {
   @rings.swap(a, b)
   proof rings_have_moved(self, old self, a, a + 1, b - a)
   proof rings_have_moved(self, old self, b, b + 1, a - b)
-  proof rings_have_moved(self, old self, 0, min(a, b), 0)
-  proof rings_have_moved(self, old self, max(a, b) + 1, @rings.size, 0)
 }
 
 fn Chain.turn_ring(edit self, index: Size, distance: Int) {

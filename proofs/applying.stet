@@ -34,8 +34,6 @@ proof fn ring_is_whole(index: Int, bits: Int) {
   spec low = index << bits
   claim every position in low..low + (1 << bits) {
     ring_number(position, bits) == index and wrapped(position, 1 << bits) == position - low
-  } by {
-    long_step(position - low, index, bits)
   }
 }
 
@@ -189,11 +187,7 @@ proof fn run_is_kept<T: Plain>(changes: [Change<T>], size: Int, next: Int, posit
   claim every index in 0..changes.size {
     not (changes[index].start <= position < changes[index].end)
   } by {
-    if index < next {
-      batch.are_in_order(changes, size, index, next - 1)
-    } else {
-      batch.are_in_order(changes, size, next, index)
-    }
+    if index < next { batch.are_in_order(changes, size, index, next - 1) }
   }
 }
 
@@ -209,7 +203,6 @@ proof fn dropping_is_free(others: Int, at: Int, count: Int, own: Int, earlier: I
   spec distance = slide_distance(count, others - at, 1 << bits)
   long_step(at, earlier, bits)
   long_step(count, own, bits)
-  prove slide_distance(count + (own << bits), others - at, 1 << bits) == distance
   if count > 0 { leaving_further_on(at, others, distance, earlier, bits) }
 }
 
