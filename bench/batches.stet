@@ -1,5 +1,5 @@
 // Times batches against the same changes made by separate calls, and then in other orders. The
-// argument is the number of records.
+// argument is the number of records, apart from in the last part, which has ten million.
 import random
 import ringlist { Change, RingList }
 
@@ -87,6 +87,30 @@ fn removals(count: Size, length: Size, span: Size) -> Batch {
   })
 }
 
+// Inserts `count` ranges of `length` records, `step` apart from position 1,000 on.
+fn insertions(count: Size, length: Size, step: Size) -> Batch {
+  List.filled_by(count, i => {
+    Change { start: 1000 + i * step, end: 1000 + i * step, records: List.filled(length, -1) }
+  })
+}
+
+fn compare_long_changes() {
+  size = 10_000_000
+  Console.print("{size.with_commas()} records, in µs: apply, with undo, separate calls")
+  compare("4 insertions of 4,096", size, insertions(4, 4096, 1000))
+  compare("2 insertions of 8,192", size, insertions(2, 8192, 1000))
+  compare("3 insertions of 8,000", size, insertions(3, 8000, 1_000_000))
+  compare("20 insertions of 1,000", size, insertions(20, 1000, 1000))
+
+  // The slowest shape known: every run moves by half a ring, and is too short to share well.
+  var changes = insertions(100, 200, size / 100)
+  for index in 1..100 by 2 {
+    changes[index] = Change { start: changes[index].start, end: changes[index].start + 200 }
+  }
+
+  compare("1 of 8,192, and 100 of 200 by turns", size, insertions(1, 8192, 0) + changes)
+}
+
 fn main() -> u8 {
   if Env.args() is [arg] and arg.to_int() is some(size) and size >= 1_000_000 {
     Console.print(
@@ -109,6 +133,7 @@ fn main() -> u8 {
     compare_order("100,000 of one record, last first", size, changes)
     rng.shuffle(edit changes)
     compare_order("100,000 of one record, shuffled", size, changes)
+    compare_long_changes()
     return 0
   }
 
