@@ -322,13 +322,21 @@ fn Chain.apply_in_one_pass(
     }
 
     distance -= change.growth()
-    @write(change.start + distance, change.records)
+    @write_change(change.start + distance, change.records)
     proof lowered_runs_stay(earlier, @items(), before, changes, index)
   }
 
   @size = size
   @free_unused_rings()
   copies
+}
+
+// Like `write`, but a single record is stored about as quickly as through `get`.
+inline fn Chain.write_change(edit self, at: Size, records: [T]) {
+  proved require at + records.size <= @size
+  claim @has_written(old self, at, records)
+
+  if records is [record] { @rings[@ring_of(at)].set(at, record) } else { @write(at, records) }
 }
 
 // Makes the changes on the way to rings of another size, so that each kept record is copied once

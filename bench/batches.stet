@@ -101,6 +101,9 @@ fn compare_long_changes() {
   compare("2 insertions of 8,192", size, insertions(2, 8192, 1000))
   compare("3 insertions of 8,000", size, insertions(3, 8000, 1_000_000))
   compare("20 insertions of 1,000", size, insertions(20, 1000, 1000))
+  compare("100,000 records overwritten", size, List.filled_by(100_000, i => {
+    Change { start: 100 * i, end: 100 * i + 1, records: [-1] }
+  }))
 
   // The slowest shape known: every run moves by half a ring, and is too short to share well.
   var changes = insertions(100, 200, size / 100)
