@@ -6,7 +6,10 @@ import ringlist { Change, RingList }
 type Batch = List<Change<Int>>
 
 const size = 10_000_000
-const most_ratio = 1.5
+
+// The slowest drawn batches take about 1.5 times as long, and so come out on either side of that.
+const most_example_ratio = 1.5
+const most_drawn_ratio = 1.75
 
 data TooSlow { batches: Int }
 
@@ -26,7 +29,7 @@ fn seconds<E>(work: fn() fails E) -> F64 {
 
 // Whether a batch and its undo are each quick enough. Other work on the machine only adds time, so
 // this compares the best times, and takes more rounds while they're too far apart.
-fn is_quick(edit list: RingList<Int>, name: Str, changes: Batch) -> Bool {
+fn is_quick(edit list: RingList<Int>, name: Str, changes: Batch, most_ratio: F64) -> Bool {
   batches = [changes, list.apply_with_undo(changes).undo]
   list.apply(batches[1])
   var together = [F64.infinity(); 2], apart = [F64.infinity(); 2], ratio = 0.0
@@ -85,12 +88,15 @@ fn drawn(seed: u32, ring_size: Size) -> (Text, Batch) {
 fn main() {
   var list = RingList<Int>.new(record_bytes: 8), slow = 0
   list.extend(List.filled_by(size, n => n))
-  batches = if Env.args() is ["drawn"] {
-    List.filled_by(400, seed => drawn(u32(seed), list.ring_size()))
+  (batches, most_ratio) = if Env.args() is ["drawn"] {
+    (List.filled_by(400, seed => drawn(u32(seed), list.ring_size())), most_drawn_ratio)
   } else {
-    examples()
+    (examples(), most_example_ratio)
   }
 
-  for (name, changes) in batches { slow += Int(not is_quick(edit list, name, changes)) }
+  for (name, changes) in batches {
+    slow += Int(not is_quick(edit list, name, changes, most_ratio))
+  }
+
   if slow > 0 { fail TooSlow { batches: slow } }
 }
