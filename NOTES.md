@@ -28,7 +28,7 @@
     half times as long as separate calls, last change first, on the same cores.
 
 ## Other rules
-- Only copies of records that are already in the list count as moved. Writing new records, handing
+- Only copies of what's already in the list's rings count as moved. Writing new records, handing
   removed ones back, filling a new ring and rearranging the table of rings don't, and a record
   that's held aside on its way to the next ring counts once.
 - Where a batch makes its changes one at a time, a new record is in the list once it's written. So

@@ -26,8 +26,8 @@ pub spec fn RingList.items(self) -> [T] {
   @chain.items()
 }
 
-// The bytes that one edit or batch moved. Only copies of records that were already in the list
-// count.
+// The bytes that one edit or batch moved. Only copies of what was already in the list's rings
+// count, and not the writing of new records.
 pub data Moved {
   // Copied within a ring. Where an edit adds or drops whole rings, this also counts the shorter
   // side of the ring that it splits or joins, though that goes to another ring.
