@@ -80,6 +80,8 @@ pub spec fn beside(start: Int, count: Int, distance: Int, ring_size: Int) -> Int
 inline fn Chain.move(edit self, start: Size, end: Size, distance: Int, in_batch: Size) -> Copies {
   proved require distance != 0 and start <= end <= @size <= max_size
   proved require 0 <= start + distance and end + distance <= @size
+  claim never panics
+  claim terminates
   claim @has_carried(old self, start, end, distance)
   claim result.add_up_to(run_copies(start, end, distance, 1 << @bits))
 
