@@ -1,6 +1,4 @@
-fn removals(ranges: [(Int, Int)]) -> List<Change<Int>> {
-  ranges.map(((start, end)) => Change<Int> { start, end })
-}
+import ./helpers { removals }
 
 test "a batch is in order if each change is in the list, and starts no sooner than the last ends" {
   expect is_in_order(removals([(0, 0), (0, 3), (3, 3), (3, 3), (3, 10), (10, 10)]), 10)

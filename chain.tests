@@ -1,6 +1,5 @@
 // These tests use tiny rings, so that they can try every position in every shape of chain.
-
-fn numbers(start: Int, end: Int) -> List<Int> { List.filled_by(end - start, i => start + i) }
+import ./helpers { numbers, plain_result }
 
 // A chain in which each record is its own position. Each ring's head is `turn` slots past the
 // previous one's, and a vacant slot holds -1.
@@ -23,13 +22,17 @@ fn contents(chain: Chain<Int>) -> List<Int> {
   List.filled_by(chain.size, position => chain.get(position) else panic("a record is missing"))
 }
 
-// Finds where each record is in memory, as a ring and a slot. A run from a record goes to the end
-// of its ring's memory, so the run's length tells the slot.
+// Tells apart the slots of a position's ring. A run from a record goes to the end of its ring's
+// memory, so the run's length tells the slot.
+fn slot_at(chain: Chain<Int>, position: Int) -> Int {
+  chain.rings[position / chain.ring_size()].run(position, chain.ring_size()).size
+}
+
+// Finds where each record is in memory, as a ring and a slot.
 fn addresses(chain: Chain<Int>) -> Map<Int, (Int, Int)> {
   var found = Map<Int, (Int, Int)>()
   for position, record in contents(chain) {
-    ring = position / chain.ring_size()
-    found[record] = (ring, chain.rings[ring].run(position, chain.ring_size()).size)
+    found[record] = (position / chain.ring_size(), slot_at(chain, position))
   }
 
   found
@@ -284,23 +287,13 @@ fn changes_from(from: Int, size: Size, counts: [Int], first_record: Int) -> List
   changes
 }
 
-// What a plain list of `size` numbers holds after a batch.
-fn plain_result(size: Size, changes: [Change<Int>]) -> List<Int> {
-  var plain = numbers(0, size)
-  for change in reverse changes {
-    plain.replace_range(change.start, change.end, change.records)
-  }
-
-  plain
-}
-
 test "changes that are made in turn give what a plain list would" {
   size = each(0, 1, 4, 11)
   before = numbered(2, size, 1)
   for changes in pairs_of_changes(size, [0, 1, 6]) {
     var chain = copy before
     _ = chain.apply_in_turn(batch.AsGiven { given: changes })
-    expect contents(chain) == plain_result(size, changes)
+    expect contents(chain) == plain_result(numbers(0, size), changes)
     expect chain.rings.size <= chain.size.ceil_div(4) + 1
   }
 }
@@ -314,7 +307,7 @@ test "dropping rings early changes neither the result nor what's copied" {
     }
 
     expect chain.apply_in_turn(batch.AsGiven { given: changes }) == copies
-    expect contents(chain) == plain_result(22, changes)
+    expect contents(chain) == plain_result(numbers(0, 22), changes)
   }
 }
 
@@ -325,7 +318,7 @@ test "changes that are made in a rebuild give what a plain list would, and copy 
   for changes in pairs_of_changes(size, [0, 3]) {
     var chain = copy before
     copied = chain.apply_in_rebuild(batch.AsGiven { given: changes }, bits)
-    expect contents(chain) == plain_result(size, changes)
+    expect contents(chain) == plain_result(numbers(0, size), changes)
     expect copied == contents(chain).count(record => record < size)
     expect chain.ring_size() == 1 << bits and chain.rings.size == chain.size.ceil_div(1 << bits)
   }
@@ -342,7 +335,7 @@ test "one pass gives what a plain list would, and copies just the records that i
   before = numbered(2, size, each(0, 1))
   for changes in pairs_of_changes(size, [0, 1, 6]) {
     var chain = copy before
-    plain = plain_result(size, changes)
+    plain = plain_result(numbers(0, size), changes)
     copies = chain.apply_in_one_pass(batch.AsGiven { given: changes }, plain.size, displaced: 0)
     expect contents(chain) == plain
     expect copies == observed(before, chain)
@@ -381,7 +374,7 @@ test "a batch copies what the cheaper way by hand does" {
   before = numbered(2, size, 1)
   for changes in pairs_of_changes(size, [0, 1, 3, 6]) {
     var chain = copy before
-    plain = plain_result(size, changes)
+    plain = plain_result(numbers(0, size), changes)
     copies = chain.apply(batch.AsGiven { given: changes }, plain.size)
     expect contents(chain) == plain
 
@@ -414,15 +407,11 @@ fn carried(
 
       position = if is_in_run { record + distance } else { record }
       expect chain.get(position) == record
-      if slot(chain, position) != slot(before, record) { copied.add(record) }
+      if slot_at(chain, position) != slot_at(before, record) { copied.add(record) }
     }
   }
 
   (copied.size, reported)
-}
-
-fn slot(chain: Chain<Int>, position: Int) -> Int {
-  chain.rings[position / chain.ring_size()].run(position, chain.ring_size()).size
 }
 
 test "whole rings move any distance by passing on the rest, and copy just what they report" {

@@ -1,6 +1,4 @@
-fn removals(ranges: [(Int, Int)]) -> List<Change<Int>> {
-  ranges.map(((start, end)) => Change<Int> { start, end })
-}
+import ./helpers { removals }
 
 test "changes are sorted by start, then by end, and then in the order given" {
   changes = removals([(6, 6), (4, 6), (4, 4), (0, 4), (4, 4)])

@@ -1,6 +1,5 @@
 import random
-
-fn numbers(start: Int, end: Int) -> List<Int> { List.filled_by(end - start, i => start + i) }
+import ./helpers { change, numbers, plain_result, removals }
 
 fn numbered(size: Size) -> RingList<Int> {
   var list = RingList<Int>.new(record_bytes: 8)
@@ -209,16 +208,11 @@ fn slots(list: RingList<Int>) -> Map<Int, Int> {
 type FewSteps = List<Step> where it.size <= 24
 
 test "no edit moves more records than it reports" (steps: FewSteps) {
-  // Inserting at the front turns the rings, so that copying one afresh would change its slots.
-  var list = RingList<Int>.new(record_bytes: 8)
-  for n in 1..=500 { list.insert(0, -n) }
-
-  var plain = list.list(), before = slots(list)
+  var list = turned(500), plain = list.list(), before = slots(list)
   for index, step in steps {
     moved = take_step(edit list, edit plain, step, index * 2000)
     after = slots(list)
-    relocated = after.count((record, slot) => before.get(record) is some(was) and was != slot)
-    expect relocated * 8 <= moved.bytes()
+    expect relocated(before, after) * 8 <= moved.bytes()
     before = after
   }
 }
@@ -245,10 +239,6 @@ test "a record size that's far too large stops the reports at the largest Int" {
   expect moved == Moved { shifted: 5 << 56, passed: Int.max_value() }
   expect moved.bytes() == Int.max_value()
   expect list.list() == numbers(0, 5) + numbers(-40, 0) + numbers(5, 1000)
-}
-
-fn change(start: Int, end: Int, records: List<Int>) -> Change<Int> {
-  Change { start, end, records }
 }
 
 // A fresh list that's given its records in one call.
@@ -288,7 +278,7 @@ test "a wrong batch is refused at its first wrong change, and changes nothing" {
     ([(2, 3), (5, 6), (0, 9), (4, 3)], 2),
   )
 
-  changes = ranges.map(((start, end)) => change(start, end, []))
+  changes = removals(ranges)
   var list = extended(10)
   expect list.apply(changes) fails WrongChange { index }
   expect list.apply_with_undo(changes) fails WrongChange { index }
@@ -418,6 +408,32 @@ fn bytes_by_hand(list: RingList<Int>, changes: [Change<Int>]) -> Int? {
   bytes
 }
 
+// Compares what a batch made of `before` with a plain list, and its report with both ways of making
+// it by hand. No two records may be alike.
+fn expect_no_worse_than_by_hand(
+  before: RingList<Int>,
+  changes: [Change<Int>],
+  after: RingList<Int>,
+  moved: Moved,
+) {
+  plain = plain_result(before.list(), changes)
+  expect after.list() == plain
+
+  new_records = Set.of(changes.flat_map(each_change => each_change.records))
+  var displaced = 0
+  for position, record in plain {
+    displaced += Int(before.get(position) != record and not new_records.has(record))
+  }
+
+  expect moved.shifted + moved.passed <= displaced * 8
+  if bytes_by_hand(before, changes) is some(bytes) { expect moved.bytes() <= bytes }
+}
+
+// How many of the records that are in both lists are in different slots.
+fn relocated(before: Map<Int, Int>, after: Map<Int, Int>) -> Int {
+  after.count((record, slot) => before.get(record) is some(was) and was != slot)
+}
+
 // A list whose rings have turned, so that copying one afresh would change its slots.
 fn turned(size: Size) -> RingList<Int> {
   var list = RingList<Int>.new(record_bytes: 8)
@@ -429,38 +445,22 @@ type FewBatches = List<Sketches> where it.size <= 4
 
 test "a batch does what a plain list would, and moves no more than by hand" (batches: FewBatches) {
   // These sizes are near the limits of their rings, so that some batches rebuild.
-  var list = turned(each(0, 70, 260, 1000)), plain = list.list()
+  var list = turned(each(0, 70, 260, 1000))
   for index, sketches in batches {
-    changes = sketched(sketches, plain.size, next: index * 30_000)
+    changes = sketched(sketches, list.size(), next: index * 30_000)
     before = copy list
     moved = list.apply(changes)
-    for each_change in reverse changes {
-      plain.replace_range(each_change.start, each_change.end, each_change.records)
-    }
-
-    expect list.list() == plain
+    expect_no_worse_than_by_hand(before, changes, list, moved)
+    expect relocated(slots(before), slots(list)) * 8 <= moved.bytes()
 
     // Rings of r suit from r² / 64 to r² / 4 records, and those of 16 suit any fewer.
     square = before.ring_size() * before.ring_size()
-    if plain.size <= square / 4 and (plain.size >= square / 64 or square == 16 * 16) {
+    if list.size() <= square / 4 and (list.size() >= square / 64 or square == 16 * 16) {
       expect list.ring_size() == before.ring_size() and moved.rebuilt == 0
     } else {
       expect list.ring_size() != before.ring_size()
-      expect moved.rebuilt <= min(before.size(), plain.size) * 8
+      expect moved.rebuilt <= min(before.size(), list.size()) * 8
     }
-
-    old_slots = slots(before)
-    var displaced = 0
-    for position, record in plain {
-      displaced += Int(old_slots.has(record) and before.get(position) != record)
-    }
-
-    expect moved.shifted + moved.passed <= displaced * 8
-    if bytes_by_hand(before, changes) is some(bytes) { expect moved.bytes() <= bytes }
-
-    relocated =
-      slots(list).count((record, slot) => old_slots.get(record) is some(was) and was != slot)
-    expect relocated * 8 <= moved.bytes()
   }
 }
 
@@ -490,19 +490,9 @@ test "a batch that moves long runs does what a plain list would" (sketches: Sket
   expect before.ring_size() == 1024
 
   changes = sketched(sketches, before.size(), next: 0, spread: 1 + scale % 16)
-  var list = copy before, plain = before.list(), displaced = 0
+  var list = copy before
   Applied { undo, moved } = list.apply_with_undo(changes)
-  for each_change in reverse changes {
-    plain.replace_range(each_change.start, each_change.end, each_change.records)
-  }
-
-  expect list.list() == plain
-  for position, record in plain {
-    displaced += Int(record < 0 and before.get(position) != record)
-  }
-
-  expect moved.shifted + moved.passed <= displaced * 8
-  if bytes_by_hand(before, changes) is some(bytes) { expect moved.bytes() <= bytes }
+  expect_no_worse_than_by_hand(before, changes, list, moved)
 
   list.apply(undo)
   expect list.list() == before.list()
