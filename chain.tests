@@ -369,7 +369,7 @@ fn copies_of_separate_calls(before: Chain<Int>, changes: [Change<Int>]) -> Int {
   copies.shifted + copies.passed
 }
 
-test "a batch copies what the cheaper way by hand does" {
+test "a batch whose runs are all short copies exactly what the cheaper way by hand does" {
   size = each(0, 5, 14)
   before = numbered(2, size, 1)
   for changes in pairs_of_changes(size, [0, 1, 3, 6]) {

@@ -70,7 +70,9 @@ test "every batch of four changes to a short list is refused at its first wrong 
   }
 }
 
-test "so is a longer batch of short ranges" (picks: List<(u8, u8)>) {
+test "a batch of many short ranges is refused at its first wrong one, if any" (
+  picks: List<(u8, u8)>,
+) {
   ranges = picks.map(((start, length)) => (Int(start), Int(start) + length % 4))
   expect_same_verdict(removals(ranges), 256)
 }
@@ -83,7 +85,7 @@ test "an undo is listed in the order that its batch was given" {
   expect check(changes, 10).in_given_order(undo) == [undo[1], undo[2], undo[0]]
 }
 
-test "but its insertions at one position keep the list's order, around any empty change" {
+test "an undo's insertions at one position keep the list's order, around any empty change" {
   changes = removals([(3, 5), (7, 8), (2, 2), (2, 3)])
   undo = [insertion(2, []), insertion(2, [2]), insertion(2, [3, 4]), insertion(4, [7])]
   expect check(changes, 10).in_given_order(undo) == [undo[1], undo[3], undo[0], undo[2]]

@@ -65,7 +65,7 @@ test "a row that's shared among cores gives the plain version's rings" {
   expect_same_as_plain(before, each(1, -1) * each(1, 63, 64, 127), record_bytes: 1 << 20)
 }
 
-test "so does a shorter row that's shared because its batch is long" {
+test "a short row that's shared because its batch is long gives the plain version's rings" {
   before = numbered(each(7, 8, 9, 32, 33, 47), 128, each(0, 37))
   distance = each(1, -1) * each(1, 63, 64, 127)
   expect_same_as_plain(before, distance, record_bytes: 1 << 17, in_batch: 1000)

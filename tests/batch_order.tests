@@ -108,7 +108,7 @@ test "a batch's order changes neither the list nor the report" (sketches: Sketch
   expect_same_in_order(before, sorted, shuffled_indexes(sorted, seed))
 }
 
-test "nor does it for four changes that touch or nearly do, and their undo still works" {
+test "four changes that touch or nearly do give the same in any order, and their undo works" {
   var kinds = List<Sketch>()
   for gap in [Length.nothing, :one] {
     for removed in [Length.nothing, :one] {

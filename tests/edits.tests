@@ -115,7 +115,7 @@ fn remove_range(edit list: RingList<Int>, edit plain: List<Int>, pick: Int, coun
   list.remove_range(start, end)
 }
 
-test "after any edits, it holds what a plain list does" (steps: List<Step>) {
+test "after any edits, the list holds what a plain list does" (steps: List<Step>) {
   var list = RingList<Int>.new(record_bytes: 8), plain = List<Int>()
   for index, step in steps {
     take_step(edit list, edit plain, step, index * 2000)
