@@ -66,6 +66,10 @@ test "removing every tenth record moves no more than one pass" {
   expect moved.bytes() <= 7_200_000 and moved.rebuilt == 0 and list.ring_size() == 4096
 }
 
+fn insertions(length: Size, positions: [Int]) -> List<Change<Int>> {
+  positions.map(at => change(at, at, numbers(-length, 0)))
+}
+
 test "a few long insertions in ten million records move no more than one pass" {
   (length, positions, record, position) = each<(Int, List<Int>, Int, Int)>(
     (4096, [1000, 2000, 3000, 4000], 4000, 20_384),
@@ -75,11 +79,38 @@ test "a few long insertions in ten million records move no more than one pass" {
   )
 
   var list = extended(10_000_000)
-  applied = list.apply_with_undo(positions.map(at => change(at, at, numbers(-length, 0))))
+  applied = list.apply_with_undo(insertions(length, positions))
   expect list.ring_size() == 16_384 and list.size() == 10_000_000 + length * positions.size
   expect list.get(position) == record and applied.moved.bytes() <= 79_992_000
   expect list.apply(applied.undo).bytes() <= 79_992_000
   expect list.list() == numbers(0, 10_000_000)
+}
+
+test "long insertions that add up to a ring pass on nothing through the later rings" {
+  (length, positions, moved) = each<(Int, List<Int>, Moved)>(
+    (8192, [1000, 2000], Moved { shifted: 8000, passed: 62_080 }),
+    (4096, [1000, 2000, 3000, 4000], Moved { shifted: 24_000, passed: 78_080 }),
+  )
+
+  var list = extended(10_000_000)
+  expect list.ring_size() == 16_384
+  expect list.apply(insertions(length, positions)) == moved
+}
+
+// The last run moves by a whole ring. At its ends, the pass copies the first ring's first 2,000
+// slots and the last ring's 520 vacant ones.
+test "a pass reports the vacant slots that it copies, in units of any record size" {
+  (record_bytes, moved) = each<(Size, Moved)>(
+    (8, Moved { shifted: 8000, passed: 20_160 }),
+    (0, Moved {}),
+    (1 << 52, Moved { shifted: 1000 << 52, passed: Int.max_value() }),
+  )
+
+  var list = extended(1_003_000, record_bytes)
+  changes = insertions(2048, [1000, 2000])
+  expect list.ring_size() == 4096
+  expect list.apply(changes) == moved
+  expect list.size() == 1_007_096 and list.list() == plain_result(numbers(0, 1_003_000), changes)
 }
 
 // The bytes that separate calls move, last change first, or none if one of them rebuilds the list.

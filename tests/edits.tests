@@ -1,7 +1,9 @@
 // What a list holds after its edits, and how it's read.
 import ringlist { Moved, RingList }
+import sim
+import tasks
 import ../helpers { numbers }
-import ./lists { pushed, relocated, slots, turned }
+import ./lists { extended, pushed, relocated, slots, turned }
 
 data Point { x: F32, y: F32, is_visible: Bool }
 
@@ -22,6 +24,13 @@ test "a range comes as slices" {
   expect list.list() == numbers(0, 40)
 }
 
+test "a ring that an insertion turns comes as two slices" {
+  var list = pushed(40)
+  list.insert(3, 100)
+  expect list.slices().map(slice => slice.list())
+    == [[0], [1, 2, 100] + numbers(3, 15), [15], numbers(16, 31), [31], numbers(32, 40)]
+}
+
 test "a range is inserted in order" {
   var list = pushed(3)
   list.insert_all(1, [7, 8])
@@ -38,6 +47,23 @@ test "a removed range leaves the records on both sides" {
   expect list.list() == [0, 1, 37, 38, 39]
   expect list.remove_range(0, 5) == Moved {}
   expect list.is_empty()
+}
+
+fn expect_panic(call: concurrent fn(edit RingList<Int>)) {
+  sim.allow_panics(1)
+  expect tasks.isolated(() => {
+    var list = extended(10)
+    call(edit list)
+  }) fails tasks.StopReport { reason: :panic, .. }
+}
+
+test "a position outside the list panics, and so does a range that ends before it starts" {
+  expect_panic((edit list) => { list.insert(11, 100) })
+  expect_panic((edit list) => { list.insert(-1, 100) })
+  expect_panic((edit list) => { list.insert_all(11, []) })
+  expect_panic((edit list) => { list.remove(10) })
+  expect_panic((edit list) => { list.remove_range(5, 4) })
+  expect_panic((edit list) => { _ = list.slices_in(3, 11) })
 }
 
 // A u16 picks a position or a length, and is cut down to fit the list.

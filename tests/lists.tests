@@ -10,8 +10,8 @@ pub fn pushed(size: Size) -> RingList<Int> {
 }
 
 // The same numbers given in one call, which can make the rings larger.
-pub fn extended(size: Size) -> RingList<Int> {
-  var list = RingList<Int>.new(record_bytes: 8)
+pub fn extended(size: Size, record_bytes: Size = 8) -> RingList<Int> {
+  var list = RingList<Int>.new(record_bytes)
   list.extend(numbers(0, size))
   list
 }

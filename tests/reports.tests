@@ -1,5 +1,5 @@
 // What an edit reports, and when it rebuilds the list.
-import ringlist { Moved, RingList }
+import ringlist { Moved, Removed, RingList }
 import ../helpers { numbers }
 import ./lists { extended, pushed }
 
@@ -10,6 +10,14 @@ test "an edit reports its bytes" {
   expect list.remove(30).moved == Moved { shifted: 1 * 8, passed: 1 * 8 }
   expect list.insert(3, -1).bytes() == 40
   expect list.push(-1).bytes() == 0
+}
+
+test "an edit at the front of a long list passes one record through each later ring" {
+  var list = extended(1_000_000)
+  expect list.ring_size() == 4096
+  expect list.insert(0, -1) == Moved { passed: 1952 }
+  expect list.remove(0) == Removed { record: -1, moved: Moved { passed: 1952 } }
+  expect list.remove(999_999) == Removed { record: 999_999, moved: Moved {} }
 }
 
 test "the side of a split ring that goes to a new ring is reported as shifted" {
@@ -33,8 +41,7 @@ test "a wrong record size changes only the units of the reports" {
 }
 
 test "a record size that's far too large stops the reports at the largest Int" {
-  var list = RingList<Int>.new(record_bytes: 1 << 56)
-  list.extend(numbers(0, 1000))
+  var list = extended(1000, record_bytes: 1 << 56)
   moved = list.insert_all(5, numbers(-40, 0))
   expect moved == Moved { shifted: 5 << 56, passed: Int.max_value() }
   expect moved.bytes() == Int.max_value()

@@ -1,5 +1,5 @@
 // A batch's undo.
-import ringlist { Applied, Moved }
+import ringlist { Applied, Moved, WrongChange }
 import ../helpers { change, numbers }
 import ./lists { extended, turned }
 import ./samples { Sketches, patch, sketched }
@@ -52,6 +52,26 @@ test "a batch that doubles the list rebuilds it once, however often it's undone"
     expect list.apply(changes).rebuilt == 0
     expect list.list() == doubled and list.ring_size() == 32
   }
+}
+
+test "emptying the list and undoing that change the ring size, and report nothing" {
+  var list = extended(1000)
+  expect list.ring_size() == 128
+  Applied { undo, moved } = list.apply_with_undo([change(0, 1000, [])])
+  expect list.is_empty() and list.ring_size() == 16 and moved == Moved {}
+  expect undo == [change(0, 0, numbers(0, 1000))]
+  expect list.apply(undo) == Moved {}
+  expect list.list() == numbers(0, 1000) and list.ring_size() == 128
+}
+
+test "a copy's batch leaves the original alone, which refuses an undo that doesn't fit it" {
+  var original = extended(10), copied = copy original
+  undo = copied.apply_with_undo([change(10, 10, [20, 21])]).undo
+  expect undo == [change(10, 12, [])]
+  expect original.apply(undo) fails WrongChange { index: 0 }
+  expect original.list() == numbers(0, 10) and copied.list() == numbers(0, 10) + [20, 21]
+  expect copied.apply(undo) succeeds
+  expect copied.list() == numbers(0, 10)
 }
 
 test "an undo brings back what was there, and asking for it changes nothing" (sketches: Sketches) {
