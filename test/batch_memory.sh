@@ -1,5 +1,6 @@
 #!/bin/sh
-# A batch on a long list must stay within the README's limit on memory.
+# A batch on a long list must stay within the README's limit on memory. Freed rings that the
+# allocator can't reuse yet may add to the process's peak, but these batches are allowed no more.
 set -eu
 
 folder=$(mktemp -d)

@@ -1,5 +1,6 @@
 #!/bin/sh
-# A few long changes must take at most 1.5 times as long in a batch as by separate calls.
+# A few long changes must take at most 1.5 times as long in a batch as by separate calls. The
+# drawn batches of slow/batch_times.sh may take 1.75 times, and README.md has two slower shapes.
 set -eu
 
 folder=$(mktemp -d)

@@ -5,7 +5,7 @@ set -eu
 folder=$(mktemp -d)
 trap 'rm -rf "$folder"' EXIT
 
-stet build test/long_edits.stet -o "$folder/long_edits"
+stet build test/programs/long_edits.stet -o "$folder/long_edits"
 STET_CORES=1 "$folder/long_edits" > "$folder/expected"
 test -s "$folder/expected"
 for cores in 2 3 8; do

@@ -2,17 +2,12 @@
 // scale. It must match a plain list throughout, and no edit may move more than the README says.
 import random
 import ringlist { Change, Moved, RingList }
+import ./programs/support { check }
 
 const peak_size = 10_000_000
 const record_bytes = 8
 
 type Lists { rings: RingList<Int>, plain: List<Int>, rng: random.Rng, next_record: Int = 0 }
-
-data Mismatch { what: Text }
-
-fn check(is_right: Bool, what: Str) {
-  if not is_right { fail Mismatch { what } }
-}
 
 // Picks a length of up to `limit`, with every order of magnitude equally likely.
 fn Lists.pick_length(edit self, limit: Size) -> Size {

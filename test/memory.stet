@@ -1,20 +1,12 @@
 // Checks that a rebuild doesn't hold the list in memory twice, whether its rings grow or shrink.
 // The process's peak memory never falls, so each rebuild is made while the process is at its peak.
 import ringlist { Change, Moved, RingList }
-import unix { Process }
+import ./programs/support { Record, peak_bytes, push_up_to, record_bytes, record_of }
 
-type Record = [Int; 8]
-
-const record_bytes = 64
-const record: Record = [1; 8]
+const record = record_of(1)
 
 data NotRebuilt { edit_name: Text }
 data HeldTwice { edit_name: Text, list_bytes: Int, extra_bytes: Int }
-
-fn peak_bytes() -> Int {
-  :ok(_, _, peak) = Process.resource_usage() else panic("a process can read its own usage")
-  peak
-}
 
 // A rebuild needs a few spare rings. A quarter of the list also leaves room for the allocator.
 fn check_rebuild<E>(edit_name: Str, rebuilding_edit: fn() -> Moved fails E) {
@@ -29,10 +21,10 @@ fn check_rebuild<E>(edit_name: Str, rebuilding_edit: fn() -> Moved fails E) {
 fn main() {
   // Rings of r suit from r² / 64 to r² / 4 records.
   var list = RingList<Record>.new(record_bytes)
-  while list.size() < 2048 * 2048 / 4 { list.push(record) }
+  push_up_to(edit list, 2048 * 2048 / 4)
   check_rebuild("push", () => list.push(record))
 
-  while list.size() < 4096 * 4096 / 4 { list.push(record) }
+  push_up_to(edit list, 4096 * 4096 / 4)
   check_rebuild("insert_all", () => list.insert_all(1000, [record; 10]))
 
   // The ballast takes up what the removal freed, or a second copy could hide there.
@@ -43,7 +35,7 @@ fn main() {
   check_rebuild("remove", () => list.remove(1000).moved)
 
   // Filling the new rings to their limit takes the process to a new peak.
-  while list.size() < 4096 * 4096 / 4 { list.push(record) }
+  push_up_to(edit list, 4096 * 4096 / 4)
   changes = List.filled_by(1000, i => Change { start: 4000 * i, end: 4000 * i, records: [record] })
   check_rebuild("apply", () => list.apply(changes))
   Console.print("The ballast had {ballast.sum(ring => ring.size).with_commas()} records.")

@@ -2,31 +2,15 @@
 // memory. That peak never falls, so test/batch_memory.sh starts a process for each batch.
 import random
 import ringlist { Applied, Change, Moved, RingList }
-import unix { Process }
+import ./support {
+  Mismatch, Record, check, numbered, peak_bytes, push_up_to, record_bytes, record_of,
+}
 
-type Record = [Int; 8]
 type Batch = List<Change<Record>>
-
-const record_bytes = 64
-
-data Mismatch { what: Text }
-
-fn check(is_right: Bool, what: Str) {
-  if not is_right { fail Mismatch { what } }
-}
-
-fn peak_bytes() -> Int {
-  :ok(_, _, peak) = Process.resource_usage() else panic("a process can read its own usage")
-  peak
-}
-
-fn numbered(start: Int, end: Int) -> List<Record> {
-  List.filled_by(end - start, i => [start + i; 8])
-}
 
 fn pushed(size: Size) -> RingList<Record> {
   var list = RingList<Record>.new(record_bytes)
-  for n in 0..size { list.push([n; 8]) }
+  push_up_to(edit list, size)
   list
 }
 
@@ -36,7 +20,7 @@ fn check_contents(list: RingList<Record>, size: Size, changes: Batch) {
   sorted = changes.sorted_by(change => (change.start, change.end))
   for change in sorted + [Change { start: size, end: size }] {
     for n in kept..change.start {
-      check(list.get(position) == [n; 8], "a kept record is wrong")
+      check(list.get(position) == record_of(n), "a kept record is wrong")
       position += 1
     }
 
@@ -127,7 +111,7 @@ fn scattered(size: Size, edit rng: random.Rng) -> RingList<Record> {
 
   while list.size() < size { list.push(ring[0]) }
   for n in 0..size {
-    if edit list.get(n) is some(record) { record = [n; 8] }
+    if edit list.get(n) is some(record) { record = record_of(n) }
   }
 
   list

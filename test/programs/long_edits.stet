@@ -3,10 +3,8 @@
 // numbers.
 import random
 import ringlist { Change, Moved, RingList }
+import ./support { Record, numbered, record_bytes }
 
-type Record = [Int; 8]
-
-const record_bytes = 64
 const size = 600_000
 const rounds = 60
 
@@ -15,8 +13,6 @@ const shared_row_bytes = 16 << 20
 const shared_pass_bytes = 512 << 10
 
 data TooFewShared { edits: Int }
-
-fn numbered(start: Int, count: Size) -> List<Record> { List.filled_by(count, i => [start + i; 8]) }
 
 fn mix(digest: Int, number: Int) -> Int { (digest *% 1_000_003) +% number }
 
@@ -40,7 +36,8 @@ fn main() {
     // Ranges of up to two rings are passed in both directions, with and without tiles.
     count = 1 + rng.below(2 * list.ring_size())
     last_start = size - shared_row_bytes / record_bytes - 4 * list.ring_size()
-    inserted = list.insert_all(rng.below(last_start), numbered(round * size, count))
+    records = numbered(round * size, round * size + count)
+    inserted = list.insert_all(rng.below(last_start), records)
     print_edit(list, inserted)
 
     start = rng.below(last_start)
@@ -53,7 +50,8 @@ fn main() {
   for count in 3..=36 by 3 {
     changes = List.filled_by(count, i => {
       start = i * size / count + rng.below(1000)
-      Change { start, end: start + rng.below(4096), records: numbered(-size, rng.below(8192)) }
+      end = start + rng.below(4096)
+      Change { start, end, records: numbered(-size, -size + rng.below(8192)) }
     })
 
     applied = list.apply_with_undo(changes)
