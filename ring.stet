@@ -1,58 +1,9 @@
 // A circular buffer whose size is a power of two. A ring doesn't know which of its slots are in
 // use, so a vacant slot holds a stale record. An offset counts slots from the ring's head.
+part specs/ring, proofs/ring
 
 pub type Ring<T: Plain> { slots: List<T>, pub readonly head: Size }
   where slots.size.is_power_of_two() and head < slots.size
-
-// What the ring holds, in order of offset.
-pub spec fn Ring.items(self) -> [T] {
-  opaque
-
-  claim result.size == @slots.size
-
-  @slots[@head..] + @slots[..@head]
-}
-
-// Which slot of the ring's memory holds the record at an offset.
-pub spec fn Ring.slot_of(self, offset: Int) -> Int {
-  require 0 <= offset < @slots.size
-  claim 0 <= result < @slots.size and identical(@slots[result], @items()[offset])
-
-  wrapped(@head + offset, @slots.size)
-}
-
-// Whether a number is small enough that adding a Size to it can't overflow.
-pub spec fn is_offset(number: Int) -> Bool { number.abs() <= 1 << 60 }
-
-// The offset from 0 up to a ring's size that's the same as `offset`.
-pub spec fn wrapped(offset: Int, size: Int) -> Int {
-  opaque
-
-  require size > 0
-  claim 0 <= result < size
-  claim if 0 <= offset < size { result == offset }
-  claim if -size <= offset < 0 { result == offset + size }
-  claim if size <= offset < 2 * size { result == offset - size }
-
-  offset.floor_mod(size)
-}
-
-pub proof fn wrapped_sum(offset: Int, more: Int, size: Int) {
-  require size > 0
-  claim wrapped(offset + more, size) == wrapped(wrapped(offset, size) + more, size)
-
-  rest = offset.floor_mod(size) + more
-  scaling_keeps_order(
-    (offset + more).floor_div(size),
-    offset.floor_div(size) + rest.floor_div(size),
-    size,
-  )
-}
-
-proof fn mask_wraps(head: Size, offset: Int, bits: Int) {
-  require 0 <= bits <= 56, Int.min_value() <= offset <= Int.max_value()
-  claim (head +% offset) & ((1 << bits) - 1) == (head + offset).floor_mod(1 << bits)
-}
 
 // Every slot needs a value, so a new ring starts out full of `filler`.
 pub fn Ring.new(size: Size, filler: T) -> Ring<T> {

@@ -1,15 +1,11 @@
 // Chooses the ring size. An edit shifts a quarter of a ring on average, and visits half of the
 // rings. Shifting a record is far cheaper than visiting a ring, so the best ring size is a few
 // times the square root of the list's size.
+part specs/sizing
+
 import ./chain { RingBits }
 
 pub const min_bits = 4
-
-// Whether a ring size is from 2 to 8 times the square root of the list's size. Rings of up to 16
-// also suit any shorter list.
-pub spec fn suits(ring_size: Int, size: Int) -> Bool {
-  4 * size <= ring_size * ring_size and (ring_size * ring_size <= 64 * size or ring_size <= 16)
-}
 
 // Every edit asks this, so it's kept apart from the rare choice of a new size.
 pub inline fn can_keep(bits: RingBits, size: Size) -> Bool {

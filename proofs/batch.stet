@@ -1,5 +1,28 @@
-// Lemmas about batches.
+// Definitions and lemmas about batches.
 part of batch
+
+// Whether `undo` has a change for each of the batch's, with its positions in the new list and the
+// records that it removed.
+pub spec fn is_undo<T: Plain>(undo: [Change<T>], items: [T], changes: [Change<T>]) -> Bool {
+  require fits(changes, items.size)
+
+  undo.size == changes.size
+    and every index in 0..changes.size { undoes_change(undo[index], items, changes, index) }
+}
+
+pub spec fn undoes_change<T: Plain>(
+  undo: Change<T>,
+  items: [T],
+  changes: [Change<T>],
+  index: Int,
+) -> Bool {
+  require fits(changes, items.size), 0 <= index < changes.size
+
+  change = changes[index]
+  undo.start == change.start + growth_of(changes, index)
+    and undo.end == undo.start + change.records.size
+    and identical(undo.records, items[change.start..change.end])
+}
 
 // A run of kept records never moves to before the start of the list.
 pub proof fn run_stays_inside<T: Plain>(changes: [Change<T>], index: Int, size: Int) {

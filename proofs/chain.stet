@@ -1,6 +1,10 @@
 // Definitions and lemmas that only the proofs inside chain.stet use.
 part of chain
 
+pub spec fn Copies.add_up_to(self, total: Int) -> Bool {
+  @shifted >= 0 and @passed >= 0 and @shifted + @passed == total
+}
+
 spec fn Chain.has_shape_of(self, before: Chain<T>) -> Bool {
   @size == before.size and @bits == before.bits and @rings.size == before.rings.size
 }

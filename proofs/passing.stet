@@ -1,5 +1,88 @@
-// The invariants of the loops in passing.stet. Each says how far a row has got from `before`.
+// What the passes in passing.stet do to a row, and then the invariants of their loops, which say
+// how far it has got from `before`.
 part of passing
+
+// The record that a single record's pass brings to the front of the ring at `index`.
+pub spec fn entering_front<T: Plain>(rings: [Ring<T>], record: T, index: Int) -> T {
+  if 0 < index <= rings.size {
+    rings[index - 1].items()[rings[index - 1].size() - 1]
+  } else {
+    record
+  }
+}
+
+// The one that a pass in the other direction brings to its back.
+pub spec fn entering_back<T: Plain>(rings: [Ring<T>], record: T, index: Int) -> T {
+  if 0 <= index + 1 < rings.size { rings[index + 1].items()[0] } else { record }
+}
+
+// Whether `ring` is what each of those passes makes of `before[k]`. Its head moves by one slot, so
+// that the records which stay in it needn't.
+pub spec fn is_pushed_front<T: Plain>(ring: Ring<T>, before: [Ring<T>], record: T, k: Int) -> Bool {
+  require 0 <= k < before.size
+
+  size = before[k].size()
+  identical(ring.items(), [entering_front(before, record, k)] + before[k].items()[..size - 1])
+    and ring.head == wrapped(before[k].head - 1, size)
+}
+
+pub spec fn is_pushed_back<T: Plain>(ring: Ring<T>, before: [Ring<T>], record: T, k: Int) -> Bool {
+  require 0 <= k < before.size
+
+  identical(ring.items(), before[k].items()[1..] + [entering_back(before, record, k)])
+    and ring.head == wrapped(before[k].head + 1, before[k].size())
+}
+
+// Whether the rings are of one size, and longer than the distance, and their slots can be counted.
+pub spec fn is_row<T: Plain>(rings: [Ring<T>], distance: Int) -> Bool {
+  rings.size > 0
+    and 0 < distance.abs() < rings[0].size()
+    and rings.size * rings[0].size() <= 1 << 56
+    and every k in 0..rings.size { rings[k].size() == rings[0].size() }
+}
+
+// What every way of passing has to do: each ring has received all that left the one behind it, and
+// each but the leading one has turned.
+pub spec fn has_passed<T: Plain>(rings: [Ring<T>], before: [Ring<T>], distance: Int) -> Bool {
+  is_row(before, distance) and rings.size == before.size and every k in 0..rings.size {
+    is_turned = place_of(k, rings.size, distance) > 0
+    is_at_stage(rings[k], before, k, distance, is_turned, distance.abs())
+  }
+}
+
+// How many rings behind the leading one the ring at `index` is.
+spec fn place_of(index: Int, ring_count: Int, distance: Int) -> Int {
+  if distance > 0 { ring_count - 1 - index } else { index }
+}
+
+// Whether `ring` is `before[k]` partway through a pass, when it may have turned, and `arrived` of
+// the records from the ring behind it have arrived.
+spec fn is_at_stage<T: Plain>(
+  ring: Ring<T>,
+  before: [Ring<T>],
+  k: Int,
+  distance: Int,
+  is_turned: Bool,
+  arrived: Int,
+) -> Bool {
+  require is_row(before, distance), 0 <= k < before.size
+
+  size = before[0].size()
+  giver = if distance > 0 { k - 1 } else { k + 1 }
+  first = if distance > 0 { 0 } else { size + distance }
+  ring.size() == size and every offset in 0..size {
+    from = wrapped(offset - distance, size)
+    expected = if 0 <= giver < before.size and first <= offset < first + arrived {
+      before[giver].items()[from]
+    } else if is_turned {
+      before[k].items()[from]
+    } else {
+      before[k].items()[offset]
+    }
+
+    identical(ring.items()[offset], expected)
+  }
+}
 
 // A single record has gone forward through the rings up to `end`.
 spec fn has_gone_forward<T: Plain>(
