@@ -21,12 +21,12 @@ internal fn Chain.apply(edit self, sorted: any Sorted<T>, size: Size) -> Copies 
 fn Chain.copies_fewer_in_turn(self, sorted: any Sorted<T>, than: Size) -> Bool {
   spec changes = sorted.changes()
   proved require @can_apply(changes) and than <= max_size
-  claim result == (copies_in_turn(changes, 0, @size, @ring_size()) < than)
+  claim result == (in_turn_copies(changes, 0, @size, @ring_size()) < than)
 
   var size = Int(@size), copies = 0
   for index in reverse 0..sorted.size() {
     invariant size == @size + growth_of(changes, changes.size) - growth_of(changes, index)
-    invariant copies == copies_in_turn(changes, index, @size, @ring_size())
+    invariant copies == in_turn_copies(changes, index, @size, @ring_size())
 
     proof copies_only_grow(changes, index + 1, @size, @ring_size())
     proof batch.run_stays_inside(changes, index, @size)
@@ -77,17 +77,17 @@ fn Chain.count_leaving(self, end: Size, distance: Int) -> Int {
 fn Chain.apply_in_turn(edit self, sorted: any Sorted<T>) -> Copies {
   spec changes = sorted.changes()
   spec before = (old self).items()
-  proved require @can_apply(changes) and copies_in_turn(changes, 0, @size, @ring_size()) <= max_size
+  proved require @can_apply(changes) and in_turn_copies(changes, 0, @size, @ring_size()) <= max_size
   claim never panics
   claim terminates
   claim @bits == old @bits and identical(@items(), patched(before, changes))
-  claim result.add_up_to(copies_in_turn(changes, 0, before.size, @ring_size()))
+  claim result.add_up_to(in_turn_copies(changes, 0, before.size, @ring_size()))
 
   // `dropped` is how many rings are missing before a position, because of the earlier changes.
   var copies = Copies {}, dropped = @drop_early(sorted)
   for index in reverse 0..sorted.size() {
     invariant @bits == old @bits and dropped == dropped_by(changes, index, @bits)
-    invariant copies.add_up_to(copies_in_turn(changes, index, before.size, @ring_size()))
+    invariant copies.add_up_to(in_turn_copies(changes, index, before.size, @ring_size()))
     invariant identical(
       @items(),
       thinned(before, changes, index, @bits) + patched_from(before, changes, index),
@@ -189,8 +189,7 @@ fn Chain.apply_in_one_pass(
   spec changes = sorted.changes()
   spec before = (old self).items()
   spec ring_size = (old self).ring_size()
-  spec all_copies = copies_going(changes, changes.size, before.size, -1, ring_size)
-    + copies_going(changes, changes.size, before.size, 1, ring_size)
+  spec all_copies = one_pass_copies(changes, before.size, ring_size)
   proved require @can_apply(changes) and size == @size + growth_of(changes, changes.size)
   claim never panics
   claim terminates
@@ -207,7 +206,7 @@ fn Chain.apply_in_one_pass(
   var copies = Copies {}, distance = 0
   for index in 0..sorted.size() {
     invariant @bits == old @bits and @size == max(size, old_size)
-    invariant copies.add_up_to(copies_going(changes, index, old_size, -1, ring_size))
+    invariant copies.add_up_to(copies_toward(changes, index, old_size, -1, ring_size))
     invariant distance == growth_of(changes, index)
     invariant are_runs_lowered(@items(), before, changes, index)
     invariant identical(
@@ -229,7 +228,7 @@ fn Chain.apply_in_one_pass(
 
   for index in reverse 0..sorted.size() {
     invariant @bits == old @bits and @size == max(size, old_size)
-    invariant copies.add_up_to(all_copies - copies_going(changes, index, old_size, 1, ring_size))
+    invariant copies.add_up_to(all_copies - copies_toward(changes, index, old_size, 1, ring_size))
     invariant distance == growth_of(changes, index)
     invariant are_runs_lowered(@items(), before, changes, index)
     invariant identical(
@@ -322,7 +321,7 @@ internal fn Chain.apply_in_rebuild(edit self, sorted: any Sorted<T>, bits: RingB
 // Returns the rings, without the memory of those that are wholly inside a change's range.
 fn Chain.into_kept_rings(take self, sorted: any Sorted<T>) -> List<Ring<T>> {
   spec changes = sorted.changes()
-  proved require fits(changes, @size)
+  proved require is_sorted_within(changes, @size)
   claim never panics
   claim has_kept_rings(result, old self, changes)
 

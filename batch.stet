@@ -44,8 +44,8 @@ pub AsGiven<T: Plain> is Sorted<T> {
 
 // Whether a batch can be made as it stands. The positions may be any Ints, so they're only
 // compared.
-pub fn is_in_order<T: Plain>(changes: [Change<T>], size: Size) -> Bool {
-  claim result == fits(changes, size)
+pub fn can_skip_sorting<T: Plain>(changes: [Change<T>], size: Size) -> Bool {
+  claim result == is_sorted_within(changes, size)
 
   var previous_end = 0
   for change in changes {
@@ -59,7 +59,7 @@ pub fn is_in_order<T: Plain>(changes: [Change<T>], size: Size) -> Bool {
 // How long a list of `size` records is after the batch.
 pub fn Sorted.size_after(self, size: Size) -> Size {
   spec changes = @changes()
-  proved require fits(changes, size)
+  proved require is_sorted_within(changes, size)
   claim result == size + growth_of(changes, changes.size) and result <= Size.max_items()
   claim before list_is_too_long() { size + growth_of(changes, changes.size) > Size.max_items() }
 
@@ -87,9 +87,10 @@ pub fn Sorted.kept_end(self, index: Size, size: Size) -> Int {
 // How many kept records change their positions, which is what one pass over a plain list moves.
 internal fn Sorted.displaced(self, size: Size) -> Size {
   spec changes = @changes()
-  proved require fits(changes, size) and size + growth_of(changes, changes.size) <= Size.max_items()
+  proved require is_sorted_within(changes, size)
+    and size + growth_of(changes, changes.size) <= Size.max_items()
   claim never panics
-  claim result == copies_in_one_pass(changes, size) and result <= size
+  claim result == displaced_count(changes, size) and result <= size
 
   var count = 0, distance = 0
   for index in 0..@size() {
@@ -97,7 +98,8 @@ internal fn Sorted.displaced(self, size: Size) -> Size {
     invariant 0 <= count <= run_end(changes, index, size)
 
     // The claim counts the two directions apart, since a pass takes them in different orders.
-    invariant count == going(changes, index, size, -1) + going(changes, index, size, 1)
+    invariant count
+      == displaced_toward(changes, index, size, -1) + displaced_toward(changes, index, size, 1)
 
     proof run_stays_inside(changes, index + 1, size)
     proof run_fits_at_the_end(changes, index + 1, size)

@@ -6,8 +6,8 @@ part specs/applying, specs/chain, specs/moving
 part proofs/applying, proofs/chain
 
 import ./batch {
-  Change, Sorted, copies_in_one_pass, fits, going, growth_of, patched, patched_from, run_end,
-  run_start,
+  Change, Sorted, displaced_count, is_sorted_within, displaced_toward, growth_of, patched,
+  patched_from, run_end, run_start,
 }
 import ./passing
 import ./ring { Ring, wrapped }

@@ -2,7 +2,7 @@
 part specs/ordering, proofs/ordering, proofs/undoing
 
 import ./batch {
-  Change, Sorted, WrongChange, fits, growth_of, is_undo, patched, patched_from, run_end,
+  Change, Sorted, WrongChange, is_sorted_within, growth_of, is_undo, patched, patched_from, run_end,
 }
 
 // A batch that didn't come in order. Only its indexes are sorted, since a sorted copy of the
@@ -11,7 +11,7 @@ pub type Reordered<T: Plain> { pub readonly given: [Change<T>], order: List<Int>
   claim @order == order_of(@given)
 
 pub Reordered<T: Plain> is Sorted<T> {
-  spec fn changes(self) -> [Change<T>] { in_order(@given) }
+  spec fn changes(self) -> [Change<T>] { by_position(@given) }
   fn size(self) -> Size { @order.size }
   fn at(self, index: Int) -> read Change<T> { @given[@order[index]] }
 }
@@ -19,10 +19,10 @@ pub Reordered<T: Plain> is Sorted<T> {
 // Refuses a batch that has a wrong change for a list of `size` records, or else puts it in order.
 // The positions may be any Ints, so they're only compared.
 pub fn check<T: Plain>(changes: [Change<T>], size: Size) -> Reordered<T> fails WrongChange {
-  claim fails == not is_valid(changes, size)
+  claim fails == not has_no_wrong_change(changes, size)
   claim if fails wrong { is_first_wrong(changes, wrong.index, size) }
   claim if succeeds {
-    identical(result.given, changes) and fits(in_order(changes), size)
+    identical(result.given, changes) and is_sorted_within(by_position(changes), size)
   }
 
   outside = changes.find_where(change => not (0 <= change.start <= change.end <= size))

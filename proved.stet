@@ -1,6 +1,6 @@
 // This file is only here for its proofs, so the package's users can't import it.
 import ./batch
-import ./ordering { in_order, is_shuffle, is_valid }
+import ./ordering { by_position, is_shuffle, has_no_wrong_change }
 import ./ringlist { Change, Moved, RingList }
 import ./sizing
 
@@ -97,7 +97,7 @@ pub fn read_range(list: RingList<Int>, start: Int, end: Int) -> List<Int> {
 
 // A batch's undo is never refused, and brings back exactly what was there.
 pub fn apply_and_undo(edit list: RingList<Int>, changes: [Change<Int>]) {
-  claim fails == not is_valid(changes, (old list).size())
+  claim fails == not has_no_wrong_change(changes, (old list).size())
   claim list.items() == (old list).items()
 
   undo = list.apply_with_undo(changes).undo
@@ -115,7 +115,7 @@ pub fn apply_in_two_orders(
   sources: [Int],
 ) -> (Moved?, Moved?) {
   proved require identical(a, b) and is_shuffle(shuffled, changes, sources)
-  claim (result.0 is none) == not is_valid(changes, (old a).size())
+  claim (result.0 is none) == not has_no_wrong_change(changes, (old a).size())
   claim (result.0 is none) == (result.1 is none) and a.items() == b.items()
   claim (a.ring_size() == (old a).ring_size()) == (b.ring_size() == (old b).ring_size())
   claim if result is (some(first), some(second)) {
@@ -130,9 +130,9 @@ pub fn apply_in_two_orders(
 // Applies a batch and its undo by turns, and counts the calls that rebuilt the list.
 pub fn alternate_batch(edit list: RingList<Int>, changes: [Change<Int>], turns: Size) -> Int {
   spec first = (old list).size()
-  spec second = first + batch.growth_of(in_order(changes), changes.size)
+  spec second = first + batch.growth_of(by_position(changes), changes.size)
   spec is_near = max(first, second) <= 2 * min(first, second)
-  claim fails == (turns > 0 and not is_valid(changes, first))
+  claim fails == (turns > 0 and not has_no_wrong_change(changes, first))
   claim if succeeds and is_near { result <= 1 }
 
   var next = changes.list(), rebuilds = 0
@@ -140,13 +140,13 @@ pub fn alternate_batch(edit list: RingList<Int>, changes: [Change<Int>], turns: 
     invariant if turn == 0 {
       identical(next, changes) and list.size() == first
     } else {
-      is_valid(changes, first) and is_valid(next, list.size())
+      has_no_wrong_change(changes, first) and has_no_wrong_change(next, list.size())
     }
 
     invariant (list.size() == first
-        and list.size() + batch.growth_of(in_order(next), next.size) == second)
+        and list.size() + batch.growth_of(by_position(next), next.size) == second)
       or (list.size() == second
-        and list.size() + batch.growth_of(in_order(next), next.size) == first)
+        and list.size() + batch.growth_of(by_position(next), next.size) == first)
     invariant rebuilds >= 0
       and if is_near and rebuilds > 0 {
         rebuilds == 1

@@ -9,12 +9,14 @@ pub module
 
 part specs/ringlist
 
-import ./batch { AsGiven, Sorted, fits, growth_of, is_undo, patched, undoes_change }
+import ./batch { AsGiven, Sorted, is_sorted_within, growth_of, is_undo, patched, undoes_change }
 import ./chain {
-  Chain, Copies, batch_copies, copies_by_hand, range_copies, is_passed_on, is_shorter_side,
-  max_size, most_passed, moved_only_those, single_copies,
+  Chain, Copies, batch_copies, batch_limit, range_copies, is_passed_on, is_shorter_side, max_size,
+  most_passed, moved_only_those, single_copies,
 }
-import ./ordering { Reordered, in_order, is_first_wrong, is_valid, matches_by_index, restores }
+import ./ordering {
+  Reordered, by_position, is_first_wrong, has_no_wrong_change, matches_by_index, restores,
+}
 import ./sizing
 
 pub type RingList<T: Plain> { chain: Chain<T>, pub readonly record_bytes: Size }
@@ -201,13 +203,13 @@ pub fn RingList.apply(edit self, changes: [Change<T>]) -> ignorable Moved fails 
   spec before = (old self).items()
   claim never panics except [batch.list_is_too_long]
   claim terminates
-  claim fails == not is_valid(changes, before.size)
+  claim fails == not has_no_wrong_change(changes, before.size)
   claim if fails wrong { is_first_wrong(changes, wrong.index, before.size) }
   claim if fails { identical(self, old self) }
-  claim if succeeds { identical(@items(), patched(before, in_order(changes))) }
-  claim if succeeds { is_batch_edit(old self, self, in_order(changes), result) }
+  claim if succeeds { identical(@items(), patched(before, by_position(changes))) }
+  claim if succeeds { is_batch_edit(old self, self, by_position(changes), result) }
 
-  if batch.is_in_order(changes, @size()) {
+  if batch.can_skip_sorting(changes, @size()) {
     proof ordering.needs_no_sorting(changes, @size())
     given = AsGiven { given: changes }
     return @apply_checked(given, given.size_after(@size()))
@@ -225,18 +227,18 @@ pub fn RingList.apply_with_undo(edit self, changes: [Change<T>]) -> Applied<T> f
   spec before = (old self).items()
   claim never panics except [batch.list_is_too_long]
   claim terminates
-  claim fails == not is_valid(changes, before.size)
+  claim fails == not has_no_wrong_change(changes, before.size)
   claim if fails wrong { is_first_wrong(changes, wrong.index, before.size) }
   claim if fails { identical(self, old self) }
-  claim if succeeds { identical(@items(), patched(before, in_order(changes))) }
+  claim if succeeds { identical(@items(), patched(before, by_position(changes))) }
   claim if succeeds {
-    is_batch_edit(old self, self, in_order(changes), result.moved)
+    is_batch_edit(old self, self, by_position(changes), result.moved)
   }
 
   claim if succeeds { matches_by_index(result.undo, before, changes) }
   claim if succeeds { restores(result.undo, @items(), before) }
 
-  if batch.is_in_order(changes, @size()) {
+  if batch.can_skip_sorting(changes, @size()) {
     proof ordering.needs_no_sorting(changes, @size())
     given = AsGiven { given: changes }
     size = given.size_after(@size())
@@ -253,7 +255,7 @@ pub fn RingList.apply_with_undo(edit self, changes: [Change<T>]) -> Applied<T> f
 
 fn RingList.apply_checked(edit self, sorted: any Sorted<T>, size: Size) -> Moved {
   spec changes = sorted.changes()
-  proved require fits(changes, @size())
+  proved require is_sorted_within(changes, @size())
   proved require size == @size() + growth_of(changes, changes.size) and size <= max_size
   claim identical(@items(), patched((old self).items(), changes))
   claim is_batch_edit(old self, self, changes, result)
@@ -265,7 +267,7 @@ fn RingList.apply_checked(edit self, sorted: any Sorted<T>, size: Size) -> Moved
 
 fn RingList.undo_in_given_order(self, sorted: Reordered<T>) -> List<Change<T>> {
   spec changes = sorted.changes()
-  proved require is_valid(sorted.given, @size()) and fits(changes, @size())
+  proved require has_no_wrong_change(sorted.given, @size()) and is_sorted_within(changes, @size())
   proved require @size() + growth_of(changes, changes.size) <= max_size
   claim matches_by_index(result, @items(), sorted.given)
   claim restores(result, patched(@items(), changes), @items())
@@ -281,7 +283,8 @@ fn RingList.undo_in_given_order(self, sorted: Reordered<T>) -> List<Change<T>> {
 // Makes the undo for a batch that's about to be applied, in order of position.
 fn RingList.undo_for(self, sorted: any Sorted<T>) -> List<Change<T>> {
   spec changes = sorted.changes()
-  proved require fits(changes, @size()) and @size() + growth_of(changes, changes.size) <= max_size
+  proved require is_sorted_within(changes, @size())
+    and @size() + growth_of(changes, changes.size) <= max_size
   claim never panics
   claim is_undo(result, @items(), changes)
 

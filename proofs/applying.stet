@@ -3,7 +3,7 @@ part of chain
 
 // Whether a batch fits the chain, and the chain is within its limit before and after.
 spec fn Chain.can_apply(self, changes: [Change<T>]) -> Bool {
-  fits(changes, @size)
+  is_sorted_within(changes, @size)
     and @size <= max_size
     and @size + growth_of(changes, changes.size) <= max_size
 }
@@ -69,7 +69,7 @@ spec fn are_runs_lowered<T: Plain>(
   changes: [Change<T>],
   index: Int,
 ) -> Bool {
-  require fits(changes, before.size), 0 <= index <= changes.size
+  require is_sorted_within(changes, before.size), 0 <= index <= changes.size
   decreases index
 
   start = run_start(changes, index)
@@ -89,7 +89,7 @@ proof fn lowered_runs_stay<T: Plain>(
   changes: [Change<T>],
   index: Int,
 ) {
-  require fits(changes, before.size), 0 <= index <= changes.size
+  require is_sorted_within(changes, before.size), 0 <= index <= changes.size
   require are_runs_lowered(earlier, before, changes, index), later.size == earlier.size
 
   spec end = run_end(changes, index, before.size) + min(growth_of(changes, index), 0)
@@ -113,7 +113,7 @@ spec fn is_rebuilt_up_to<T: Plain>(
   next: Int,
   position: Int,
 ) -> Bool {
-  require fits(changes, before.size)
+  require is_sorted_within(changes, before.size)
 
   0 <= next <= changes.size
     and run_start(changes, next) <= position <= run_end(changes, next, before.size)
@@ -153,7 +153,7 @@ spec fn first_cut<T: Plain>(change: Change<T>, bits: Int) -> Int {
 
 // What's left of the records before the change at `index`, once those rings have been dropped.
 spec fn thinned<T: Plain>(items: [T], changes: [Change<T>], index: Int, bits: Int) -> [T] {
-  require fits(changes, items.size), 0 <= index <= changes.size, 1 <= bits <= 30
+  require is_sorted_within(changes, items.size), 0 <= index <= changes.size, 1 <= bits <= 30
   claim result.size
     == run_end(changes, index, items.size) - (dropped_by(changes, index, bits) << bits)
   decreases index
@@ -182,7 +182,7 @@ spec fn is_removed<T: Plain>(changes: [Change<T>], start: Int, end: Int) -> Bool
 
 // A ring that holds one of a run's records isn't inside any change's range.
 proof fn run_is_kept<T: Plain>(changes: [Change<T>], size: Int, next: Int, position: Int) {
-  require fits(changes, size), 0 <= next <= changes.size
+  require is_sorted_within(changes, size), 0 <= next <= changes.size
   require run_start(changes, next) <= position < run_end(changes, next, size)
   claim every index in 0..changes.size {
     not (changes[index].start <= position < changes[index].end)
@@ -208,7 +208,7 @@ proof fn dropping_is_free(others: Int, at: Int, count: Int, own: Int, earlier: I
 
 // So a change copies as much in its turn as if nothing had been dropped.
 proof fn turn_is_unchanged<T: Plain>(items: [T], changes: [Change<T>], index: Int, bits: Int) {
-  require fits(changes, items.size), 0 <= index < changes.size, 1 <= bits <= 30
+  require is_sorted_within(changes, items.size), 0 <= index < changes.size, 1 <= bits <= 30
 
   spec change = changes[index]
   spec size = items.size + growth_of(changes, changes.size) - growth_of(changes, index + 1)
@@ -233,9 +233,9 @@ proof fn turn_is_unchanged<T: Plain>(items: [T], changes: [Change<T>], index: In
 
 // No change takes away from what the later ones copy.
 proof fn copies_only_grow<T: Plain>(changes: [Change<T>], index: Int, size: Int, ring_size: Int) {
-  require fits(changes, size), 0 <= index <= changes.size, ring_size > 0
-  claim copies_in_turn(changes, index, size, ring_size)
-    <= copies_in_turn(changes, 0, size, ring_size)
+  require is_sorted_within(changes, size), 0 <= index <= changes.size, ring_size > 0
+  claim in_turn_copies(changes, index, size, ring_size)
+    <= in_turn_copies(changes, 0, size, ring_size)
   decreases index
 
   if index > 0 {

@@ -4,7 +4,7 @@ part of batch
 // Whether `undo` has a change for each of the batch's, with its positions in the new list and the
 // records that it removed.
 pub spec fn is_undo<T: Plain>(undo: [Change<T>], items: [T], changes: [Change<T>]) -> Bool {
-  require fits(changes, items.size)
+  require is_sorted_within(changes, items.size)
 
   undo.size == changes.size
     and every index in 0..changes.size { undoes_change(undo[index], items, changes, index) }
@@ -16,7 +16,7 @@ pub spec fn undoes_change<T: Plain>(
   changes: [Change<T>],
   index: Int,
 ) -> Bool {
-  require fits(changes, items.size), 0 <= index < changes.size
+  require is_sorted_within(changes, items.size), 0 <= index < changes.size
 
   change = changes[index]
   undo.start == change.start + growth_of(changes, index)
@@ -26,7 +26,7 @@ pub spec fn undoes_change<T: Plain>(
 
 // A run of kept records never moves to before the start of the list.
 pub proof fn run_stays_inside<T: Plain>(changes: [Change<T>], index: Int, size: Int) {
-  require fits(changes, size), 0 <= index <= changes.size
+  require is_sorted_within(changes, size), 0 <= index <= changes.size
   claim run_start(changes, index) + growth_of(changes, index) >= 0
   decreases index
 
@@ -35,7 +35,7 @@ pub proof fn run_stays_inside<T: Plain>(changes: [Change<T>], index: Int, size: 
 
 // Nor does it move past the end.
 pub proof fn run_fits_at_the_end<T: Plain>(changes: [Change<T>], index: Int, size: Int) {
-  require fits(changes, size), 0 <= index <= changes.size
+  require is_sorted_within(changes, size), 0 <= index <= changes.size
   claim run_end(changes, index, size) + growth_of(changes, index)
     <= size + growth_of(changes, changes.size)
   decreases changes.size - index
@@ -45,7 +45,7 @@ pub proof fn run_fits_at_the_end<T: Plain>(changes: [Change<T>], index: Int, siz
 
 // A later change starts and ends no sooner.
 pub proof fn are_in_order<T: Plain>(changes: [Change<T>], size: Int, earlier: Int, later: Int) {
-  require fits(changes, size), 0 <= earlier <= later < changes.size
+  require is_sorted_within(changes, size), 0 <= earlier <= later < changes.size
   claim changes[earlier].start <= changes[later].start
     and changes[earlier].end <= changes[later].end
   decreases later
@@ -55,10 +55,10 @@ pub proof fn are_in_order<T: Plain>(changes: [Change<T>], size: Int, earlier: In
 
 // Applying an undo to what its batch gave brings back what the batch was given.
 pub proof fn undo_restores<T: Plain>(undo: [Change<T>], items: [T], changes: [Change<T>]) {
-  require fits(changes, items.size), is_undo(undo, items, changes)
+  require is_sorted_within(changes, items.size), is_undo(undo, items, changes)
 
   spec after = patched(items, changes)
-  claim fits(undo, after.size) and identical(patched(after, undo), items)
+  claim is_sorted_within(undo, after.size) and identical(patched(after, undo), items)
 
   prove every index in 0..undo.size { is_in_place(undo, index, after.size) } by {
     prove patched_from(items, changes, index).size >= changes[index].records.size
@@ -74,7 +74,9 @@ proof fn undo_restores_from<T: Plain>(
   after: [T],
   index: Int,
 ) {
-  require fits(changes, items.size), is_undo(undo, items, changes), fits(undo, after.size)
+  require is_sorted_within(changes, items.size),
+    is_undo(undo, items, changes),
+    is_sorted_within(undo, after.size)
   require 0 <= index <= changes.size, after.size == items.size + growth_of(changes, changes.size)
   require identical(after[run_end(undo, index, after.size)..], patched_from(items, changes, index))
   claim identical(patched_from(after, undo, index), items[run_end(changes, index, items.size)..])

@@ -28,15 +28,15 @@ pub spec fn are_apart<T: Plain>(changes: [Change<T>]) -> Bool {
 }
 
 proof fn all_stay_apart<T: Plain>(changes: [Change<T>], size: Int) {
-  require fits(changes, size)
+  require is_sorted_within(changes, size)
   claim are_apart(changes)
 }
 
 // A batch that came in order has no wrong change, and sorting leaves it as it is.
 pub proof fn needs_no_sorting<T: Plain>(changes: [Change<T>], size: Int) {
-  require fits(changes, size)
-  claim is_valid(changes, size) and order_of(changes) == range_list(0, changes.size)
-  claim identical(in_order(changes), changes)
+  require is_sorted_within(changes, size)
+  claim has_no_wrong_change(changes, size) and order_of(changes) == range_list(0, changes.size)
+  claim identical(by_position(changes), changes)
 
   is_the_order(range_list(0, changes.size), changes)
 }
@@ -49,12 +49,14 @@ pub proof fn shuffle_is_ignored<T: Plain>(
   size: Int,
 ) {
   require is_shuffle(shuffled, changes, sources)
-  claim is_valid(shuffled, size) == is_valid(changes, size)
-  claim if is_valid(changes, size) { identical(in_order(shuffled), in_order(changes)) }
+  claim has_no_wrong_change(shuffled, size) == has_no_wrong_change(changes, size)
+  claim if has_no_wrong_change(changes, size) {
+    identical(by_position(shuffled), by_position(changes))
+  }
 
   has_every_index(sources)
 
-  if is_valid(shuffled, size) {
+  if has_no_wrong_change(shuffled, size) {
     prove every index in 0..changes.size { not is_wrong(changes, index, size) }
 
     is_the_order(order_of(shuffled).map(index => sources[index]), changes)
@@ -107,13 +109,13 @@ proof fn empties_may_go_anywhere<T: Plain>(
   changes: [Change<T>],
   order: [Int],
 ) {
-  require fits(sorted, items.size), is_sorted_but_for_empties(sorted, changes, order)
+  require is_sorted_within(sorted, items.size), is_sorted_but_for_empties(sorted, changes, order)
   claim restores(changes, items, patched(items, sorted))
 
   has_every_index(order)
   prove every index in 0..changes.size { not is_wrong(changes, index, items.size) }
 
-  same_from(items, changes, sorted, order, in_order(changes), order_of(changes), 0, 0, 0)
+  same_from(items, changes, sorted, order, by_position(changes), order_of(changes), 0, 0, 0)
 }
 
 // Whether the first `done` changes in the order `a` go before those from `next` on in the order
@@ -152,8 +154,12 @@ proof fn same_from<T: Plain>(
   j: Int,
   position: Int,
 ) {
-  require fits(a, items.size), is_sorted_but_for_empties(a, changes, a_order), 0 <= i <= a.size
-  require fits(b, items.size), is_sorted_but_for_empties(b, changes, b_order), 0 <= j <= b.size
+  require is_sorted_within(a, items.size),
+    is_sorted_but_for_empties(a, changes, a_order),
+    0 <= i <= a.size
+  require is_sorted_within(b, items.size),
+    is_sorted_but_for_empties(b, changes, b_order),
+    0 <= j <= b.size
   require 0 <= position <= min(run_end(a, i, items.size), run_end(b, j, items.size))
   require all_go_before(changes, a_order, i, b_order, j),
     all_go_before(changes, b_order, j, a_order, i)

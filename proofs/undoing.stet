@@ -138,7 +138,7 @@ proof fn turns_give_places<T: Plain>(
 }
 
 pub proof fn undo_is_apart<T: Plain>(undo: [Change<T>], items: [T], changes: [Change<T>]) {
-  require fits(changes, items.size), is_undo(undo, items, changes)
+  require is_sorted_within(changes, items.size), is_undo(undo, items, changes)
   claim are_apart(undo)
 
   batch.undo_restores(undo, items, changes)
@@ -146,8 +146,8 @@ pub proof fn undo_is_apart<T: Plain>(undo: [Change<T>], items: [T], changes: [Ch
 
 // The undo of a batch that came in order is already listed as it should be.
 pub proof fn undo_in_order_is_right<T: Plain>(undo: [Change<T>], items: [T], changes: [Change<T>]) {
-  require fits(changes, items.size), is_undo(undo, items, changes)
-  claim is_valid(changes, items.size) and matches_by_index(undo, items, changes)
+  require is_sorted_within(changes, items.size), is_undo(undo, items, changes)
+  claim has_no_wrong_change(changes, items.size) and matches_by_index(undo, items, changes)
   claim restores(undo, patched(items, changes), items)
 
   needs_no_sorting(changes, items.size)
@@ -161,9 +161,11 @@ pub proof fn listed_undo_is_right<T: Plain>(
   items: [T],
   changes: [Change<T>],
 ) {
-  spec sorted = in_order(changes)
+  spec sorted = by_position(changes)
 
-  require is_valid(changes, items.size), fits(sorted, items.size), is_undo(undo, items, sorted)
+  require has_no_wrong_change(changes, items.size),
+    is_sorted_within(sorted, items.size),
+    is_undo(undo, items, sorted)
   require any places: List<Int> { is_listed(listed, undo, order_of(changes), places) }
 
   claim matches_by_index(listed, items, changes) and restores(listed, patched(items, sorted), items)
@@ -186,7 +188,7 @@ proof fn listed_undo_restores<T: Plain>(
   order: [Int],
   places: [Int],
 ) {
-  require fits(sorted, items.size),
+  require is_sorted_within(sorted, items.size),
     is_undo(undo, items, sorted),
     is_listed(listed, undo, order, places)
   claim restores(listed, patched(items, sorted), items)
@@ -202,10 +204,12 @@ proof fn listed_undo_matches<T: Plain>(
   changes: [Change<T>],
   places: [Int],
 ) {
-  spec sorted = in_order(changes)
+  spec sorted = by_position(changes)
   spec order = order_of(changes)
 
-  require is_valid(changes, items.size), fits(sorted, items.size), is_undo(undo, items, sorted)
+  require has_no_wrong_change(changes, items.size),
+    is_sorted_within(sorted, items.size),
+    is_undo(undo, items, sorted)
   require is_listed(listed, undo, order, places)
 
   claim matches_by_index(listed, items, changes)

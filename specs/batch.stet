@@ -10,7 +10,8 @@ pub spec fn is_in_place<T: Plain>(changes: [Change<T>], index: Int, size: Int) -
   0 <= change.start <= change.end <= size and (index == 0 or changes[index - 1].end <= change.start)
 }
 
-pub spec fn fits<T: Plain>(changes: [Change<T>], size: Int) -> Bool {
+// Whether a batch is in order of position as it stands, and every change is inside the list.
+pub spec fn is_sorted_within<T: Plain>(changes: [Change<T>], size: Int) -> Bool {
   size >= 0 and every index in 0..changes.size { is_in_place(changes, index, size) }
 }
 
@@ -41,7 +42,7 @@ pub spec fn growth_of<T: Plain>(changes: [Change<T>], count: Int) -> Int {
 // What a plain list holds after a batch: its first run, and then each change's records and the run
 // that follows them.
 pub spec fn patched<T: Plain>(items: [T], changes: [Change<T>]) -> [T] {
-  require fits(changes, items.size)
+  require is_sorted_within(changes, items.size)
   claim result.size == items.size + growth_of(changes, changes.size)
 
   items[..run_end(changes, 0, items.size)] + patched_from(items, changes, 0)
@@ -49,7 +50,7 @@ pub spec fn patched<T: Plain>(items: [T], changes: [Change<T>]) -> [T] {
 
 // The part of that which begins with the records of the change at `index`.
 pub spec fn patched_from<T: Plain>(items: [T], changes: [Change<T>], index: Int) -> [T] {
-  require fits(changes, items.size), 0 <= index <= changes.size
+  require is_sorted_within(changes, items.size), 0 <= index <= changes.size
   claim run_end(changes, index, items.size) + growth_of(changes, index) + result.size
     == items.size + growth_of(changes, changes.size)
   decreases changes.size - index
@@ -63,20 +64,26 @@ pub spec fn patched_from<T: Plain>(items: [T], changes: [Change<T>], index: Int)
 
 // How many records there are in the runs up to `index` that move toward the back, if `direction` is
 // 1, or toward the front, if it's -1.
-pub spec fn going<T: Plain>(changes: [Change<T>], index: Int, size: Int, direction: Int) -> Int {
-  require fits(changes, size), 0 <= index <= changes.size
+pub spec fn displaced_toward<T: Plain>(
+  changes: [Change<T>],
+  index: Int,
+  size: Int,
+  direction: Int,
+) -> Int {
+  require is_sorted_within(changes, size), 0 <= index <= changes.size
   claim 0 <= result <= run_end(changes, index, size)
   decreases index
 
   if index == 0 { return 0 }
   run_size = run_end(changes, index, size) - run_start(changes, index)
   is_going = growth_of(changes, index).sign() == direction
-  going(changes, index - 1, size, direction) + if is_going { run_size } else { 0 }
+  displaced_toward(changes, index - 1, size, direction) + if is_going { run_size } else { 0 }
 }
 
-// What one pass over a plain list moves, which is each kept record whose position changes.
-pub spec fn copies_in_one_pass<T: Plain>(changes: [Change<T>], size: Int) -> Int {
-  require fits(changes, size)
+// How many kept records change their positions, which is what one pass over a plain list moves.
+pub spec fn displaced_count<T: Plain>(changes: [Change<T>], size: Int) -> Int {
+  require is_sorted_within(changes, size)
 
-  going(changes, changes.size, size, -1) + going(changes, changes.size, size, 1)
+  displaced_toward(changes, changes.size, size, -1)
+    + displaced_toward(changes, changes.size, size, 1)
 }

@@ -23,7 +23,8 @@ pub spec fn overlaps_earlier<T: Plain>(changes: [Change<T>], index: Int) -> Bool
   any earlier in 0..index { overlap(changes[earlier], changes[index]) }
 }
 
-pub spec fn is_valid<T: Plain>(changes: [Change<T>], size: Int) -> Bool {
+// Whether a batch is accepted. Its changes may be in any order.
+pub spec fn has_no_wrong_change<T: Plain>(changes: [Change<T>], size: Int) -> Bool {
   size >= 0 and every index in 0..changes.size { not is_wrong(changes, index, size) }
 }
 
@@ -68,7 +69,8 @@ pub spec fn order_of_first<T: Plain>(changes: [Change<T>], count: Int) -> [Int] 
   others[..at] + [count - 1] + others[at..]
 }
 
-pub spec fn in_order<T: Plain>(changes: [Change<T>]) -> [Change<T>] {
+// The changes themselves, in that order.
+pub spec fn by_position<T: Plain>(changes: [Change<T>]) -> [Change<T>] {
   claim result.size == changes.size
   claim every rank in 0..changes.size { identical(result[rank], changes[order_of(changes)[rank]]) }
 
@@ -106,11 +108,11 @@ pub spec fn matches_by_index<T: Plain>(
   items: [T],
   changes: [Change<T>],
 ) -> Bool {
-  require is_valid(changes, items.size)
+  require has_no_wrong_change(changes, items.size)
 
   undo.size == changes.size and every rank, index in order_of(changes) {
     change = changes[index]
-    undo[index].start == change.start + growth_of(in_order(changes), rank)
+    undo[index].start == change.start + growth_of(by_position(changes), rank)
       and undo[index].end == undo[index].start + change.records.size
       and (identical(undo[index].records, items[change.start..change.end])
         or any other in 0..changes.size { cross(undo, changes, index, other) })
@@ -129,7 +131,7 @@ pub spec fn cross<T: Plain>(undo: [Change<T>], changes: [Change<T>], a: Int, b: 
 
 // Whether a list that holds `after` accepts `undo`, and then holds `before`.
 pub spec fn restores<T: Plain>(undo: [Change<T>], after: [T], before: [T]) -> Bool {
-  is_valid(undo, after.size)
-    and fits(in_order(undo), after.size)
-    and identical(patched(after, in_order(undo)), before)
+  has_no_wrong_change(undo, after.size)
+    and is_sorted_within(by_position(undo), after.size)
+    and identical(patched(after, by_position(undo)), before)
 }

@@ -74,14 +74,14 @@ pub spec fn is_batch_edit<T: Plain>(
   changes: [Change<T>],
   moved: Moved,
 ) -> Bool {
-  require fits(changes, before.size())
+  require is_sorted_within(changes, before.size())
 
   if sizing.suits(before.ring_size(), after.size()) {
     copies = batch_copies(changes, before.size(), before.ring_size())
     after.ring_size() == before.ring_size()
       and moved.rebuilt == 0
       and after.reports(moved, copies)
-      and copies <= copies_by_hand(changes, before.size(), before.ring_size())
+      and copies <= batch_limit(changes, before.size(), before.ring_size())
   } else {
     sizing.suits(after.ring_size(), after.size() / 2)
       and sizing.suits(after.ring_size(), max(2 * after.size(), 1))
