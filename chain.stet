@@ -21,6 +21,10 @@ pub const max_size = Size.max_items()
 // Partway through a batch, it may hold both the records that it had and those that it will have.
 const max_working_size = 2 * max_size
 
+// Partway through a range edit that's rounded up to whole rings, it may be nearly a ring longer
+// still. The proofs only need a limit under which nothing overflows, so this one is generous.
+const max_rounded_size = max_working_size + max_size
+
 // How many records an edit copied within a ring or to split or join rings, and how many others it
 // copied from ring to ring.
 pub data Copies { shifted: Int = 0, passed: Int = 0 }
@@ -280,7 +284,7 @@ internal fn Chain.rebuild(edit self, bits: RingBits) {
 // Opens a gap of `count` rings at a position, by splitting its ring in two. The longer side keeps
 // the ring, and the shorter side is copied to a new one. Returns how many records were copied.
 fn Chain.open_rings(edit self, at: Size, count: Size, filler: T) -> Size {
-  proved require at <= @size and @size + (count << @bits) <= 3 * max_size
+  proved require at <= @size and @size + (count << @bits) <= max_rounded_size
   claim @size == old @size + (count << @bits) and @bits == old @bits
   claim @has_moved(old self, 0, at, 0) and @has_moved(old self, at, old @size, count << @bits)
   claim result == if count == 0 { 0 } else { shorter_side(old @size, at, 1 << @bits) }
@@ -344,7 +348,7 @@ fn Chain.close_rings(edit self, at: Size, count: Size) -> Size {
 // match. The records before `front_end` keep their positions. Those in between are a gap.
 fn Chain.slide(edit self, front_end: Size, back_start: Size, distance: Int) -> Copies {
   require @size + distance <= @rings.size << @bits
-  proved require distance.abs() < 1 << @bits and back_start <= @size <= 3 * max_size
+  proved require distance.abs() < 1 << @bits and back_start <= @size <= max_rounded_size
   proved require front_end <= back_start and front_end <= back_start + distance
   claim never panics
   claim terminates
@@ -395,7 +399,7 @@ inline fn Chain.pass_along(edit self, start: Size, end: Size, distance: Int, in_
   spec from = (if distance > 0 { start } else { start + 1 }) << old @bits
   spec to = (if distance > 0 { end - 1 } else { end }) << old @bits
   proved require start < end <= @rings.size
-    and (end - start) << @bits <= 3 * max_size
+    and (end - start) << @bits <= max_rounded_size
     and 0 < distance.abs() < 1 << @bits
   claim @has_shape_of(old self)
   claim @has_moved(old self, from, to, distance)
@@ -460,14 +464,7 @@ fn Chain.transfer(edit self, start: Size, count: Size, distance: Int) -> Size {
     or (@is_in_one_ring(start, count)
       and @is_in_one_ring(start + distance, count)
       and ring_number(start, @bits) != ring_number(start + distance, @bits))
-  claim result == count and @has_shape_of(old self)
-  claim every position in 0..@capacity() {
-    is_target = start <= position - distance < start + count
-    identical(
-      @cell(position),
-      (old self).cell(if is_target { position - distance } else { position }),
-    )
-  }
+  claim result == count and @has_copied(old self, start, start + count, distance)
 
   if count == 0 { return 0 }
   target = start + distance

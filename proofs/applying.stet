@@ -8,18 +8,7 @@ spec fn Chain.can_apply(self, changes: [Change<T>]) -> Bool {
     and @size + growth_of(changes, changes.size) <= max_size
 }
 
-// Whether what `before` had from `start` up to `end` was copied `distance` further on, and nothing
-// else changed.
-spec fn Chain.has_copied(self, before: Chain<T>, start: Int, end: Int, distance: Int) -> Bool {
-  require 0 <= start, end <= before.capacity()
-
-  @has_shape_of(before) and every position in 0..@capacity() {
-    is_target = start <= position - distance < end
-    identical(@cell(position), before.cell(if is_target { position - distance } else { position }))
-  }
-}
-
-// The same, except that the positions which those records left or crossed may hold anything.
+// Like `has_copied`, except that the positions which the records left or crossed may hold anything.
 spec fn Chain.has_carried(self, before: Chain<T>, start: Int, end: Int, distance: Int) -> Bool {
   @has_shape_of(before)
     and @has_moved(before, start, end, distance)

@@ -21,6 +21,17 @@ spec fn Chain.has_moved(self, before: Chain<T>, start: Int, end: Int, distance: 
       })
 }
 
+// Whether what `before` had from `start` up to `end` was copied `distance` further on, and nothing
+// else changed.
+spec fn Chain.has_copied(self, before: Chain<T>, start: Int, end: Int, distance: Int) -> Bool {
+  require start >= end or (0 <= start and end <= before.capacity())
+
+  @has_shape_of(before) and every position in 0..@capacity() {
+    is_target = start <= position - distance < end
+    identical(@cell(position), before.cell(if is_target { position - distance } else { position }))
+  }
+}
+
 spec fn Chain.has_kept_addresses(self, before: Chain<T>) -> Bool {
   @size == before.size
     and every position in 0..@size { @address(position) == before.address(position) }
