@@ -1,9 +1,9 @@
 // A list that's stored in rings of one size. Every ring before the last record's is full, so a
 // position's high bits pick the ring and its low bits are the offset. Only a rebuild changes
 // the ring size.
-part applying, moving
+part applying, in_one_pass, in_turn, moving, rebuilding
 part specs/applying, specs/chain, specs/moving
-part proofs/applying, proofs/chain
+part proofs/applying, proofs/chain, proofs/moving
 
 import ./batch {
   Change, Sorted, displaced_count, is_sorted_within, displaced_toward, growth_of, patched,
@@ -255,30 +255,6 @@ fn Chain.whole_rings_for(self, count: Size, back_size: Size) -> Size {
 
   saved_in_each_ring = 2 * @offset_of(count) - @ring_size()
   (count >> @bits) + Int(saved_in_each_ring * (back_size >> @bits) >= @ring_size())
-}
-
-// Copies every record to rings of another size. Each old ring is freed as soon as it's been
-// copied, so that the list is never in memory twice.
-internal fn Chain.rebuild(edit self, bits: RingBits) {
-  proved require @size <= max_size
-  claim never panics
-  claim terminates
-  claim @bits == bits and @size == old @size
-  claim identical(@items(), (old self).items())
-
-  old_ring_size = @ring_size()
-  size = @size
-  Chain { rings, .. } = replace(edit self, Chain.new(bits, @record_bytes))
-  for index, ring in take rings {
-    invariant @bits == bits and @size == min(index * old_ring_size, size)
-    invariant identical(@items(), (old self).items()[..@size])
-
-    count = min(old_ring_size, size - @size)
-    unwrapped = ring.run(0, count)
-    prove identical(ring.items()[..count], (old self).items()[@size..@size + count])
-    _ = @insert_all(@size, unwrapped)
-    _ = @insert_all(@size, ring.run(unwrapped.size, count - unwrapped.size))
-  }
 }
 
 // Opens a gap of `count` rings at a position, by splitting its ring in two. The longer side keeps

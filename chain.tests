@@ -1,5 +1,6 @@
-// These tests use tiny rings, so that they can try every position in every shape of chain.
-import ./helpers { numbers, plain_result }
+// These tests use tiny rings, so that they can try every position in every shape of chain. The
+// tests of the module's other parts do too, and use the helpers here.
+import ./helpers { numbers }
 
 // A chain in which each record is its own position. Each ring's head is `turn` slots past the
 // previous one's, and a vacant slot holds -1.
@@ -251,227 +252,4 @@ test "a removal that drops whole rings copies only the records that it reports" 
       expect_honest_report(size, start, back_start: end, -distance, copied, reported)
     }
   }
-}
-
-test "a rebuild keeps the records, whether the rings grow or shrink" {
-  size = each(0..=34)
-  var chain = numbered(3, size, 3)
-  bits = each(1, 2, 4, 6)
-  chain.rebuild(bits)
-  expect contents(chain) == numbers(0, size)
-  expect chain.ring_size() == 1 << bits and chain.rings.size == size.ceil_div(1 << bits)
-}
-
-// Every batch of two changes, where each has one of these numbers of new records.
-fn pairs_of_changes(size: Size, counts: [Int]) -> List<List<Change<Int>>> {
-  var batches = List<List<Change<Int>>>()
-  for first in changes_from(0, size, counts, first_record: 100) {
-    for second in changes_from(first.end, size, counts, first_record: 200) {
-      batches.push([first, second])
-    }
-  }
-
-  batches
-}
-
-fn changes_from(from: Int, size: Size, counts: [Int], first_record: Int) -> List<Change<Int>> {
-  var changes = List<Change<Int>>()
-  for start in from..=size {
-    for end in start..=size {
-      for count in counts {
-        changes.push(Change { start, end, records: numbers(first_record, first_record + count) })
-      }
-    }
-  }
-
-  changes
-}
-
-test "changes that are made in turn give what a plain list would" {
-  size = each(0, 1, 4, 11)
-  before = numbered(2, size, 1)
-  for changes in pairs_of_changes(size, [0, 1, 6]) {
-    var chain = copy before
-    _ = chain.apply_in_turn(batch.AsGiven { given: changes })
-    expect contents(chain) == plain_result(numbers(0, size), changes)
-    expect chain.rings.size <= chain.size.ceil_div(4) + 1
-  }
-}
-
-test "dropping rings early changes neither the result nor what's copied" {
-  before = numbered(each(1, 2), 22, 1)
-  for changes in pairs_of_changes(22, [0, 3]) {
-    var chain = copy before, by_hand = copy before, copies = Copies {}
-    for change in reverse changes {
-      copies.add(by_hand.replace(change.start, change.end, change.records))
-    }
-
-    expect chain.apply_in_turn(batch.AsGiven { given: changes }) == copies
-    expect contents(chain) == plain_result(numbers(0, 22), changes)
-  }
-}
-
-test "changes that are made in a rebuild give what a plain list would, and copy the kept records" {
-  size = each(0, 1, 4, 11)
-  bits = each(1, 3)
-  before = numbered(2, size, 1)
-  for changes in pairs_of_changes(size, [0, 3]) {
-    var chain = copy before
-    copied = chain.apply_in_rebuild(batch.AsGiven { given: changes }, bits)
-    expect contents(chain) == plain_result(numbers(0, size), changes)
-    expect copied == contents(chain).count(record => record < size)
-    expect chain.ring_size() == 1 << bits and chain.rings.size == chain.size.ceil_div(1 << bits)
-  }
-}
-
-test "a rebuild first frees just the rings that are wholly inside a change's range" {
-  changes = [Change<Int> { start: 3, end: 12 }, Change { start: 16, end: 23, records: [100] }]
-  rings = numbered(2, 26, 1).into_kept_rings(batch.AsGiven { given: changes })
-  expect rings.map(ring => ring.size()) == [4, 1, 1, 4, 1, 4, 4]
-}
-
-test "one pass gives what a plain list would, and copies just the records that it reports" {
-  size = each(0, 1, 4, 11)
-  before = numbered(2, size, each(0, 1))
-  for changes in pairs_of_changes(size, [0, 1, 6]) {
-    var chain = copy before
-    plain = plain_result(numbers(0, size), changes)
-    copies = chain.apply_in_one_pass(batch.AsGiven { given: changes }, plain.size, displaced: 0)
-    expect contents(chain) == plain
-    expect copies == observed(before, chain)
-    expect chain.rings.size <= chain.size.ceil_div(4) + 1
-  }
-}
-
-test "what a range edit will copy is foreseen exactly" {
-  others = each(0..=42)
-  before = numbered(3, others, 3)
-  for at in 0..=others {
-    for count in 0..=18 {
-      var chain = copy before
-      inserted = chain.insert_all(at, numbers(100, 100 + count))
-      removed = chain.remove_range(at, at + count)
-      expect before.foresee_copies(others, at, count) == inserted.shifted + inserted.passed
-      expect before.foresee_copies(others, at, count) == removed.shifted + removed.passed
-    }
-  }
-}
-
-// What the edits of a range copy if they're called last change first, each after overwriting.
-fn copies_of_separate_calls(before: Chain<Int>, changes: [Change<Int>]) -> Int {
-  var chain = copy before, copies = Copies {}
-  for change in reverse changes {
-    overwritten = min(change.end - change.start, change.records.size)
-    copies.add(chain.remove_range(change.start + overwritten, change.end))
-    copies.add(chain.insert_all(change.start + overwritten, change.records[overwritten..]))
-  }
-
-  copies.shifted + copies.passed
-}
-
-test "a batch whose runs are all short copies exactly what the cheaper way by hand does" {
-  size = each(0, 5, 14)
-  before = numbered(2, size, 1)
-  for changes in pairs_of_changes(size, [0, 1, 3, 6]) {
-    var chain = copy before
-    plain = plain_result(numbers(0, size), changes)
-    copies = chain.apply(batch.AsGiven { given: changes }, plain.size)
-    expect contents(chain) == plain
-
-    var displaced = 0
-    for position, record in plain { displaced += Int(record < size and record != position) }
-    expect copies.shifted + copies.passed
-      == min(displaced, copies_of_separate_calls(before, changes))
-  }
-}
-
-// Moves a run in chains whose every slot holds a record, and checks that it and all the records
-// outside its path are where they belong. Returns how many of those are in other slots, in either
-// layout, and how many copies were reported.
-fn carried(
-  layouts: [Chain<Int>],
-  start: Int,
-  end: Int,
-  distance: Int,
-  carry: fn(edit Chain<Int>) -> Int,
-) -> (Int, Int) {
-  var copied = Set<Int>(), reported = 0
-  for before in layouts {
-    var chain = copy before
-    reported = carry(edit chain)
-    for record in 0..before.size {
-      is_in_run = start <= record < end
-      if not is_in_run and min(start, start + distance) <= record < max(end, end + distance) {
-        continue
-      }
-
-      position = if is_in_run { record + distance } else { record }
-      expect chain.get(position) == record
-      if slot_at(chain, position) != slot_at(before, record) { copied.add(record) }
-    }
-  }
-
-  (copied.size, reported)
-}
-
-test "whole rings move any distance by passing on the rest, and copy just what they report" {
-  layouts = two_layouts(56)
-  first = each(0..7)
-  for count in 1..=7 - first {
-    (start, end) = (8 * first, 8 * (first + count))
-    for distance in numbers(-start, 0) + numbers(1, 57 - end) {
-      (copied, reported) = carried(layouts, start, end, distance, (edit chain) => {
-        chain.carry_rings(first, count, distance, in_batch: 0)
-      })
-
-      expect copied == reported
-      expect reported <= 4 * (count + 1) and reported <= distance.abs() % 8 * count
-    }
-  }
-}
-
-test "a piece of a ring copies itself or what's beside its path, whichever is less" {
-  layouts = two_layouts(32)
-  start = each(0..32)
-  for to in numbers(0, start) + numbers(start + 1, 32) {
-    for count in 1..=8 - max(start % 8, to % 8) {
-      (copied, reported) = carried(layouts, start, start + count, to - start, (edit chain) => {
-        if start / 8 == to / 8 { return chain.carry_in_ring(start, count, to - start) }
-        chain.carry_across(start, count, to - start)
-      })
-
-      expect copied == reported
-      expect reported == min(count, min(start, to) % 8 + 8 - max(start, to) % 8 - count)
-    }
-  }
-}
-
-test "every run that's carried copies no more records than it has, and none unreported" {
-  layouts = two_layouts(40)
-  start = each(0..40)
-  for end in start..=40 {
-    for distance in numbers(-start, 0) + numbers(1, 41 - end) {
-      (copied, reported) = carried(layouts, start, end, distance, (edit chain) => {
-        copies = chain.carry_run(start, end, distance, in_batch: 0)
-        copies.shifted + copies.passed
-      })
-
-      expect copied <= reported <= end - start
-    }
-  }
-}
-
-test "a run of any length moves with no more copies than it has records" (picks: [u16; 3]) {
-  bits = each(6, 9, 10)
-  layouts = [numbered(bits, 8192, 0), numbered(bits, 8192, 77)]
-  start = Int(picks[0]) % 8192
-  end = start + picks[1] % (8192 - start)
-  distance = picks[2] % (8193 - (end - start)) - start
-  if distance == 0 { return }
-  (copied, reported) = carried(layouts, start, end, distance, (edit chain) => {
-    copies = chain.move(start, end, distance, in_batch: 0)
-    copies.shifted + copies.passed
-  })
-
-  expect copied <= reported <= end - start
 }

@@ -19,3 +19,28 @@ pub fn plain_result(take plain: List<Int>, changes: [Change<Int>]) -> List<Int> 
 
   plain
 }
+
+// Every batch of two changes, where each has one of these numbers of new records.
+pub fn pairs_of_changes(size: Size, counts: [Int]) -> List<List<Change<Int>>> {
+  var batches = List<List<Change<Int>>>()
+  for first in changes_from(0, size, counts, first_record: 100) {
+    for second in changes_from(first.end, size, counts, first_record: 200) {
+      batches.push([first, second])
+    }
+  }
+
+  batches
+}
+
+fn changes_from(from: Int, size: Size, counts: [Int], first_record: Int) -> List<Change<Int>> {
+  var changes = List<Change<Int>>()
+  for start in from..=size {
+    for end in start..=size {
+      for count in counts {
+        changes.push(change(start, end, numbers(first_record, first_record + count)))
+      }
+    }
+  }
+
+  changes
+}

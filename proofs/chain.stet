@@ -1,4 +1,4 @@
-// Definitions and lemmas that only the proofs inside chain.stet use.
+// Definitions and lemmas about a chain's positions and its edits.
 part of chain
 
 pub spec fn Copies.add_up_to(self, total: Int) -> Bool {
