@@ -272,7 +272,11 @@ fn Chain.open_rings(edit self, at: Size, count: Size, filler: T) -> Size {
   place = @ring_of(at) + Int(front > back)
   @rings.replace_range(place, place, List.filled_by(count, _ => Ring.new(@ring_size(), filler)))
   @size += gap
-  if front > back { @transfer(at, back, gap) } else { @transfer(at - front + gap, front, -gap) }
+  if front > back {
+    @copy_across(at, back, gap)
+  } else {
+    @copy_across(at - front + gap, front, -gap)
+  }
 }
 
 // Closes a gap of `count` rings at a position, by joining the rings at its two ends. The shorter
@@ -289,9 +293,9 @@ fn Chain.close_rings(edit self, at: Size, count: Size) -> Size {
   front = @offset_of(at)
   back = min(@size - gap - at, @ring_size() - front)
   copied = if front > back {
-    @transfer(at + gap, back, -gap)
+    @copy_across(at + gap, back, -gap)
   } else {
-    @transfer(at - front, front, gap)
+    @copy_across(at - front, front, gap)
   }
 
   place = @ring_of(at) + Int(front > back)
@@ -423,32 +427,14 @@ fn Chain.slide_ring(
   stay_start = (ring_start - distance).clamp(start, end)
   stay_end = (ring_end - distance).clamp(start, end)
   passed = if distance > 0 {
-    @transfer(stay_end, end - stay_end, distance)
+    @copy_across(stay_end, end - stay_end, distance)
   } else {
-    @transfer(start, stay_start - start, distance)
+    @copy_across(start, stay_start - start, distance)
   }
 
   front = max(front_end - ring_start, 0)
   shifted = @rings[index].slide(front, stay_start - ring_start, stay_end - stay_start, distance)
   Copies { shifted, passed }
-}
-
-// Copies `count` records of one ring by a distance that takes them all to one other ring, and
-// returns `count`.
-fn Chain.transfer(edit self, start: Size, count: Size, distance: Int) -> Size {
-  proved require count == 0
-    or (@is_in_one_ring(start, count)
-      and @is_in_one_ring(start + distance, count)
-      and ring_number(start, @bits) != ring_number(start + distance, @bits))
-  claim result == count and @has_copied(old self, start, start + count, distance)
-
-  if count == 0 { return 0 }
-  target = start + distance
-  @rings.edit_two(@ring_of(start), @ring_of(target), (edit source, edit destination) => {
-    destination.copy_from(target, source, start, count)
-  })
-
-  count
 }
 
 fn Chain.write(edit self, at: Size, records: [T]) {

@@ -45,7 +45,7 @@ fn Chain.apply_in_one_pass(
     change = sorted.at(index)
     distance += change.growth()
     if distance < 0 {
-      copies.add(@move(change.end, sorted.kept_end(index + 1, old_size), distance, displaced))
+      copies.add(@move_run(change.end, sorted.kept_end(index + 1, old_size), distance, displaced))
     }
 
     proof lowered_runs_stay(earlier, @items(), before, changes, index)
@@ -65,7 +65,7 @@ fn Chain.apply_in_one_pass(
     proof batch.run_stays_inside(changes, index, old_size)
     change = sorted.at(index)
     if distance > 0 {
-      copies.add(@move(change.end, sorted.kept_end(index + 1, old_size), distance, displaced))
+      copies.add(@move_run(change.end, sorted.kept_end(index + 1, old_size), distance, displaced))
     }
 
     distance -= change.growth()

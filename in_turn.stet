@@ -27,6 +27,8 @@ fn Chain.apply_in_turn(edit self, sorted: any Sorted<T>) -> Copies {
     proof turn_is_unchanged(before, changes, index, @bits)
     change = sorted.at(index)
     end = change.end - (dropped << @bits)
+
+    // Most batches drop nothing. This test is only for speed, since it would then take away 0.
     if dropped > 0 { dropped -= @droppable_rings(change) }
     copies.add(@replace(change.start - (dropped << @bits), end, change.records))
   }
@@ -72,6 +74,8 @@ inline fn Chain.droppable_rings(self, change: Change<T>) -> Size {
   proved require 0 <= change.start <= change.end <= max_size
   claim result == rings_to_drop(change, @bits)
 
+  // This is only for speed. Most ranges are under two rings long, and the last line gives 0 for
+  // those too, but it has to work out the change's growth first.
   if (change.end - change.start) >> @bits < 2 { return 0 }
   max((-change.growth() >> @bits) - 1, 0)
 }

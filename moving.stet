@@ -1,5 +1,18 @@
-// Moves one run of kept records to its new position, as a batch's pass does for each. Where it can,
-// it turns and rearranges the rings, so that most of the records stay where they are in memory.
+// Moves one run of kept records to its new position, as a batch's pass does for each. `move_run`
+// chooses between two ways, which both go a piece at a time:
+// - A short run is *copied*. Each of its records is written to its new position, and nothing else
+//   changes.
+// - A long run is *carried*. Its rings turn and change places, so that most of its records stay
+//   where they are in memory. The positions that it leaves or crosses may then hold anything.
+//
+//   What moves                          Copied          Carried
+//   A run                               copy_run        carry_run
+//   A piece that stays in its ring      copy_in_ring    carry_in_ring
+//   A piece that goes to another ring   copy_across     carry_across
+//   A row of whole rings                                carry_rings
+//
+// To *slide* is a range edit's job, which a pass doesn't use. `Chain.slide` moves the whole back of
+// the list by less than a ring, and changes the list's size.
 part of chain
 
 // A shorter run is quicker to copy than to move in any other way, and so is one of up to half a
@@ -9,7 +22,13 @@ const long_run = 512
 // Moves the records from `start` up to `end` by any distance but 0. The positions that they leave
 // or cross may then hold anything. `in_batch` is how many records the whole batch moves, which only
 // affects how many cores are used.
-inline fn Chain.move(edit self, start: Size, end: Size, distance: Int, in_batch: Size) -> Copies {
+inline fn Chain.move_run(
+  edit self,
+  start: Size,
+  end: Size,
+  distance: Int,
+  in_batch: Size,
+) -> Copies {
   proved require distance != 0 and start <= end <= @size <= max_size
   proved require 0 <= start + distance and end + distance <= @size
   claim never panics
@@ -44,19 +63,13 @@ fn Chain.copy_run(edit self, start: Size, end: Size, distance: Int) -> Copies {
 
     decreases left
 
-    (from, count) = if distance > 0 {
-      last = start + left - 1
-      piece = min(left, min(@offset_of(last), @offset_of(last + distance)) + 1)
-      (last + 1 - piece, piece)
-    } else {
-      first = end - left
-      (first, min(left, @ring_size() - max(@offset_of(first), @offset_of(first + distance))))
-    }
-
+    (low, high) = if distance > 0 { (start, start + left) } else { (end - left, end) }
+    count = @leading_in_one_ring(low, high, distance)
+    from = if distance > 0 { high - count } else { low }
     if @ring_of(from) == @ring_of(from + distance) {
-      copies.shifted += @shift(from, count, distance)
+      copies.shifted += @copy_in_ring(from, count, distance)
     } else {
-      copies.passed += @transfer(from, count, distance)
+      copies.passed += @copy_across(from, count, distance)
     }
 
     left -= count
@@ -65,14 +78,43 @@ fn Chain.copy_run(edit self, start: Size, end: Size, distance: Int) -> Copies {
   copies
 }
 
-// Like `transfer`, for records that stay in their ring.
-fn Chain.shift(edit self, start: Size, count: Size, distance: Int) -> Size {
+// Copies `count` records that stay in their ring, and returns `count`.
+fn Chain.copy_in_ring(edit self, start: Size, count: Size, distance: Int) -> Size {
   proved require @is_in_one_ring(start, count)
     and @is_in_one_ring(start + distance, count)
     and ring_number(start, @bits) == ring_number(start + distance, @bits)
   claim result == count and @has_copied(old self, start, start + count, distance)
 
   @rings[@ring_of(start)].shift(@offset_of(start), count, distance)
+}
+
+// Copies `count` records of one ring by a distance that takes them all to one other ring, and
+// returns `count`.
+fn Chain.copy_across(edit self, start: Size, count: Size, distance: Int) -> Size {
+  proved require count == 0
+    or (@is_in_one_ring(start, count)
+      and @is_in_one_ring(start + distance, count)
+      and ring_number(start, @bits) != ring_number(start + distance, @bits))
+  claim result == count and @has_copied(old self, start, start + count, distance)
+
+  if count == 0 { return 0 }
+  target = start + distance
+  @rings.edit_two(@ring_of(start), @ring_of(target), (edit source, edit destination) => {
+    destination.copy_from(target, source, start, count)
+  })
+
+  count
+}
+
+// How many records at the leading end of a range are in one ring, and go to one ring.
+inline fn Chain.leading_in_one_ring(self, start: Size, end: Size, distance: Int) -> Size {
+  room = if distance > 0 {
+    min(@offset_of(end - 1), @offset_of(end - 1 + distance)) + 1
+  } else {
+    @ring_size() - max(@offset_of(start), @offset_of(start + distance))
+  }
+
+  min(end - start, room)
 }
 
 // Moves a run a piece at a time, beginning at the leading end, with as few copies as each needs.
@@ -109,7 +151,7 @@ fn Chain.carry_run(edit self, start: Size, end: Size, distance: Int, in_batch: S
   copies
 }
 
-// How many records at the leading end of a range can move together.
+// How many records at the leading end of a range can be carried together.
 fn Chain.leading_piece(self, start: Size, end: Size, distance: Int) -> Size {
   proved require start < end <= max_size and 0 <= start + distance <= max_size
   claim result == piece_size(start, end, distance, 1 << @bits)
@@ -117,10 +159,8 @@ fn Chain.leading_piece(self, start: Size, end: Size, distance: Int) -> Size {
   in_whole_rings = @ring_of(end - start) << @bits
   if in_whole_rings > 0 and @offset_of(if distance > 0 { end } else { start }) == 0 {
     in_whole_rings
-  } else if distance > 0 {
-    min(end - start, min(@offset_of(end - 1), @offset_of(end - 1 + distance)) + 1)
   } else {
-    min(end - start, @ring_size() - max(@offset_of(start), @offset_of(start + distance)))
+    @leading_in_one_ring(start, end, distance)
   }
 }
 
@@ -142,7 +182,7 @@ fn Chain.carry_piece(edit self, start: Size, count: Size, distance: Int, in_batc
   }
 }
 
-// Like `shift`, but it copies the rest of the ring the other way if that's shorter.
+// Like `copy_in_ring`, but it copies the rest of the ring the other way if that's shorter.
 fn Chain.carry_in_ring(edit self, start: Size, count: Size, distance: Int) -> Size {
   proved require @is_in_one_ring(start, count)
     and @is_in_one_ring(start + distance, count)
@@ -154,7 +194,7 @@ fn Chain.carry_in_ring(edit self, start: Size, count: Size, distance: Int) -> Si
   @rings[@ring_of(start)].slide_between(@offset_of(start), count, distance)
 }
 
-// Like `transfer`, but a piece may take its ring along. The two rings then change places, and
+// Like `copy_across`, but a piece may take its ring along. The two rings then change places, and
 // exchange what they hold outside the piece's path. That's done if it copies less.
 fn Chain.carry_across(edit self, start: Size, count: Size, distance: Int) -> Size {
   proved require @is_in_one_ring(start, count)
@@ -169,7 +209,7 @@ fn Chain.carry_across(edit self, start: Size, count: Size, distance: Int) -> Siz
   high = max(start, start + distance) + count
   front = @offset_of(low)
   back = @ring_size() - 1 - @offset_of(high - 1)
-  if count <= front + back { return @transfer(start, count, distance) }
+  if count <= front + back { return @copy_across(start, count, distance) }
 
   source = @ring_of(start)
   target = @ring_of(start + distance)
@@ -186,11 +226,11 @@ fn Chain.carry_across(edit self, start: Size, count: Size, distance: Int) -> Siz
     (high, back, low - front, front)
   }
 
-  _ = @transfer(behind, behind_count, gap)
+  _ = @copy_across(behind, behind_count, gap)
   prove @has_moved(old self, ahead, ahead + ahead_count, 0)
   @turn_ring(source, distance - gap)
   prove @has_moved(old self, ahead, ahead + ahead_count, 0)
-  _ = @transfer(ahead, ahead_count, -gap)
+  _ = @copy_across(ahead, ahead_count, -gap)
   prove @has_moved(old self, behind, behind + behind_count, gap)
   prove @has_moved(old self, start, start + count, distance - gap)
   prove @has_moved(old self, high + back, @capacity(), 0)
@@ -216,7 +256,7 @@ fn Chain.carry_rings(edit self, first: Size, count: Size, distance: Int, in_batc
 
   excess = @ring_size() - rest.abs()
   if excess * (count + 1) < rest.abs() * count {
-    @slide_rings_by_excess(first + steps, count, rest, in_batch)
+    @carry_rings_by_excess(first + steps, count, rest, in_batch)
     return excess * (count + 1)
   }
 
@@ -228,7 +268,7 @@ fn Chain.carry_rings(edit self, first: Size, count: Size, distance: Int, in_batc
 // Moves the records of `count` whole rings by most of a ring. They go a whole step, and pass the
 // excess back. That step takes the ring that they'll only partly fill to the trailing end, where it
 // turns to make room for the excess, and then gives its own records back.
-fn Chain.slide_rings_by_excess(edit self, first: Size, count: Size, distance: Int, in_batch: Size) {
+fn Chain.carry_rings_by_excess(edit self, first: Size, count: Size, distance: Int, in_batch: Size) {
   spec start = first << old @bits
   spec end = start + (count << old @bits)
   proved require count > 0 and 1 << @bits < 2 * distance.abs() and distance.abs() < 1 << @bits
@@ -244,7 +284,7 @@ fn Chain.slide_rings_by_excess(edit self, first: Size, count: Size, distance: In
     @step_rings(first, count, 1)
     @turn_ring(first, -distance)
     @pass_along(first, first + count + 1, -excess, in_batch)
-    _ = @transfer(first << @bits, excess, across)
+    _ = @copy_across(first << @bits, excess, across)
   } else {
     last = first + count - 1
     proof ring_is_whole(first - 1, @bits)
@@ -252,7 +292,7 @@ fn Chain.slide_rings_by_excess(edit self, first: Size, count: Size, distance: In
     @step_rings(first, count, -1)
     @turn_ring(last, -distance)
     @pass_along(first - 1, last + 1, excess, in_batch)
-    _ = @transfer((last << @bits) - distance, excess, -across)
+    _ = @copy_across((last << @bits) - distance, excess, -across)
   }
 }
 

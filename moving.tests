@@ -84,7 +84,7 @@ test "a run of any length moves with no more copies than it has records" (picks:
   distance = picks[2] % (8193 - (end - start)) - start
   if distance == 0 { return }
   (copied, reported) = carried(layouts, start, end, distance, (edit chain) => {
-    copies = chain.move(start, end, distance, in_batch: 0)
+    copies = chain.move_run(start, end, distance, in_batch: 0)
     copies.shifted + copies.passed
   })
 
