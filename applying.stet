@@ -11,11 +11,12 @@ internal fn Chain.apply(edit self, sorted: any Sorted<T>, size: Size) -> Copies 
   claim result.add_up_to(batch_copies(changes, old @size, @ring_size()))
 
   displaced = sorted.displaced(@size)
-  if @copies_fewer_in_turn(sorted, than: displaced) {
-    @apply_in_turn(sorted)
-  } else {
-    @apply_in_one_pass(sorted, size, displaced)
-  }
+  if @copies_fewer_in_turn(sorted, than: displaced) { return @apply_in_turn(sorted) }
+
+  @tuning.begin_batch(displaced)
+  copies = @apply_in_one_pass(sorted, size)
+  @tuning.end_batch()
+  copies
 }
 
 // Works out what `apply_in_turn` would copy, and stops as soon as that's too many.

@@ -1,4 +1,4 @@
-import ./helpers { numbers, pairs_of_changes, plain_result }
+import ./helpers { change, numbers, pairs_of_changes, plain_result }
 
 test "what a range edit will copy is foreseen exactly" {
   others = each(0..=42)
@@ -40,4 +40,13 @@ test "a batch whose runs are all short copies exactly what the cheaper way by ha
     expect copies.shifted + copies.passed
       == min(displaced, copies_of_separate_calls(before, changes))
   }
+}
+
+test "a long batch leaves the chain's tuning as it was" {
+  // With records of this size, displacing one makes a batch long.
+  tuning = Tuning.new(record_bytes: 16 << 20)
+  var chain = Chain { ..numbered(2, 14, 1), tuning }
+  changes = [change(1, 2, []), change(3, 3, [1])]
+  expect chain.apply(batch.AsGiven { given: changes }, 14) == Copies { shifted: 1 }
+  expect chain.tuning == tuning
 }

@@ -11,6 +11,7 @@ import ./batch {
 }
 import ./passing
 import ./ring { Ring, wrapped }
+import ./tuning { Tuning }
 
 // Rings hold 2^bits records. The upper limit is what a list of the largest Size needs.
 pub type RingBits = Int where 1 <= it <= 30
@@ -38,13 +39,13 @@ pub type Chain<T: Plain> {
   rings: List<Ring<T>>,
   pub readonly bits: RingBits,
   pub readonly size: Size,
-  pub readonly record_bytes: Size,  // The size of a T, which only affects the speed.
+  tuning: Tuning,  // It only affects the speed. `apply` tells it when a batch's pass is under way.
 }
   claim @size <= @rings.size << @bits
   claim every ring in @rings { ring.size() == 1 << @bits }
 
-pub fn Chain.new(bits: RingBits, record_bytes: Size) -> Chain<T> {
-  Chain { rings: [], bits, size: 0, record_bytes }
+pub fn Chain.new(bits: RingBits, tuning: Tuning) -> Chain<T> {
+  Chain { rings: [], bits, size: 0, tuning }
 }
 
 pub fn Chain.ring_size(self) -> Size { 1 << @bits }
@@ -375,7 +376,7 @@ fn Chain.slide(edit self, front_end: Size, back_start: Size, distance: Int) -> C
 }
 
 // Slides the records of the rings from `start` up to `end`, apart from the leading one's.
-inline fn Chain.pass_along(edit self, start: Size, end: Size, distance: Int, in_batch: Size = 0) {
+inline fn Chain.pass_along(edit self, start: Size, end: Size, distance: Int) {
   spec from = (if distance > 0 { start } else { start + 1 }) << old @bits
   spec to = (if distance > 0 { end - 1 } else { end }) << old @bits
   proved require start < end <= @rings.size
@@ -386,7 +387,7 @@ inline fn Chain.pass_along(edit self, start: Size, end: Size, distance: Int, in_
   claim @has_moved(old self, 0, if from < to { min(from, from + distance) } else { @capacity() }, 0)
   claim @has_moved(old self, max(to, to + distance), @capacity(), 0)
 
-  passing.pass_along(edit @rings[start..end], distance, @record_bytes, in_batch)
+  passing.pass_along(edit @rings[start..end], distance, @tuning)
   prove every position in from..to {
     identical(@cell(position + distance), (old self).cell(position))
   } by {

@@ -5,7 +5,7 @@ import ./helpers { numbers }
 // A chain in which each record is its own position. Each ring's head is `turn` slots past the
 // previous one's, and a vacant slot holds -1.
 fn numbered(bits: RingBits, size: Size, turn: Size) -> Chain<Int> {
-  var chain = Chain<Int>.new(bits, record_bytes: 8)
+  var chain = Chain<Int>.new(bits, Tuning.new(record_bytes: 8))
   chain.reserve(size, -1)
   for index, edit ring in chain.rings {
     for _ in 0..(index + 1) * turn { _ = ring.push_back(-1) }

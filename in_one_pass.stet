@@ -3,14 +3,8 @@ part of chain
 
 // Moves each kept record straight to its new position, if that's not where it is. The runs that go
 // toward the front go first, from the front, and then the others from the back, so that no record
-// is overwritten before it's been read. `size` is the size after the batch, and `displaced` is how
-// many records it moves, which only affects the speed.
-fn Chain.apply_in_one_pass(
-  edit self,
-  sorted: any Sorted<T>,
-  size: Size,
-  displaced: Size,
-) -> Copies {
+// is overwritten before it's been read. `size` is the size after the batch.
+fn Chain.apply_in_one_pass(edit self, sorted: any Sorted<T>, size: Size) -> Copies {
   spec changes = sorted.changes()
   spec before = (old self).items()
   spec ring_size = (old self).ring_size()
@@ -45,7 +39,7 @@ fn Chain.apply_in_one_pass(
     change = sorted.at(index)
     distance += change.growth()
     if distance < 0 {
-      copies.add(@move_run(change.end, sorted.kept_end(index + 1, old_size), distance, displaced))
+      copies.add(@move_run(change.end, sorted.kept_end(index + 1, old_size), distance))
     }
 
     proof lowered_runs_stay(earlier, @items(), before, changes, index)
@@ -65,7 +59,7 @@ fn Chain.apply_in_one_pass(
     proof batch.run_stays_inside(changes, index, old_size)
     change = sorted.at(index)
     if distance > 0 {
-      copies.add(@move_run(change.end, sorted.kept_end(index + 1, old_size), distance, displaced))
+      copies.add(@move_run(change.end, sorted.kept_end(index + 1, old_size), distance))
     }
 
     distance -= change.growth()

@@ -20,15 +20,8 @@ part of chain
 const long_run = 512
 
 // Moves the records from `start` up to `end` by any distance but 0. The positions that they leave
-// or cross may then hold anything. `in_batch` is how many records the whole batch moves, which only
-// affects how many cores are used.
-inline fn Chain.move_run(
-  edit self,
-  start: Size,
-  end: Size,
-  distance: Int,
-  in_batch: Size,
-) -> Copies {
+// or cross may then hold anything.
+inline fn Chain.move_run(edit self, start: Size, end: Size, distance: Int) -> Copies {
   proved require distance != 0 and start <= end <= @size <= max_size
   proved require 0 <= start + distance and end + distance <= @size
   claim never panics
@@ -39,7 +32,7 @@ inline fn Chain.move_run(
   if end - start < long_run or 2 * (end - start) <= @ring_size() {
     @copy_run(start, end, distance)
   } else {
-    @carry_run(start, end, distance, in_batch)
+    @carry_run(start, end, distance)
   }
 }
 
@@ -118,7 +111,7 @@ inline fn Chain.leading_in_one_ring(self, start: Size, end: Size, distance: Int)
 }
 
 // Moves a run a piece at a time, beginning at the leading end, with as few copies as each needs.
-fn Chain.carry_run(edit self, start: Size, end: Size, distance: Int, in_batch: Size) -> Copies {
+fn Chain.carry_run(edit self, start: Size, end: Size, distance: Int) -> Copies {
   proved require distance != 0 and start <= end <= @size <= max_size
   proved require 0 <= start + distance and end + distance <= @size
   claim never panics
@@ -144,7 +137,7 @@ fn Chain.carry_run(edit self, start: Size, end: Size, distance: Int, in_batch: S
 
     count = @leading_piece(low, high, distance)
     from = if distance > 0 { high - count } else { low }
-    copies.add(@carry_piece(from, count, distance, in_batch))
+    copies.add(@carry_piece(from, count, distance))
     if distance > 0 { high -= count } else { low += count }
   }
 
@@ -165,7 +158,7 @@ fn Chain.leading_piece(self, start: Size, end: Size, distance: Int) -> Size {
 }
 
 // Moves a row of whole rings, or records that are in one ring and go to one ring.
-fn Chain.carry_piece(edit self, start: Size, count: Size, distance: Int, in_batch: Size) -> Copies {
+fn Chain.carry_piece(edit self, start: Size, count: Size, distance: Int) -> Copies {
   proved require count > 0 and distance != 0 and start + count <= @size <= max_size
   proved require 0 <= start + distance and start + count + distance <= @size
   proved require (@is_in_one_ring(start, count) and @is_in_one_ring(start + distance, count))
@@ -174,7 +167,7 @@ fn Chain.carry_piece(edit self, start: Size, count: Size, distance: Int, in_batc
   claim result.add_up_to(piece_copies(start, count, distance, 1 << @bits))
 
   if count >= @ring_size() {
-    Copies { passed: @carry_rings(@ring_of(start), @ring_of(count), distance, in_batch) }
+    Copies { passed: @carry_rings(@ring_of(start), @ring_of(count), distance) }
   } else if @ring_of(start) == @ring_of(start + distance) {
     Copies { shifted: @carry_in_ring(start, count, distance) }
   } else {
@@ -240,7 +233,7 @@ fn Chain.carry_across(edit self, start: Size, count: Size, distance: Int) -> Siz
 
 // Moves the records of `count` whole rings, and returns how many were copied. As in a range edit,
 // the rings cover most of the distance by changing places, and only the rest is passed along.
-fn Chain.carry_rings(edit self, first: Size, count: Size, distance: Int, in_batch: Size) -> Size {
+fn Chain.carry_rings(edit self, first: Size, count: Size, distance: Int) -> Size {
   spec start = first << old @bits
   spec end = start + (count << old @bits)
   proved require count > 0 and end <= @size <= max_size
@@ -256,19 +249,19 @@ fn Chain.carry_rings(edit self, first: Size, count: Size, distance: Int, in_batc
 
   excess = @ring_size() - rest.abs()
   if excess * (count + 1) < rest.abs() * count {
-    @carry_rings_by_excess(first + steps, count, rest, in_batch)
+    @carry_rings_by_excess(first + steps, count, rest)
     return excess * (count + 1)
   }
 
   row = first + steps - Int(rest < 0)
-  @pass_along(row, row + count + 1, rest, in_batch)
+  @pass_along(row, row + count + 1, rest)
   rest.abs() * count
 }
 
 // Moves the records of `count` whole rings by most of a ring. They go a whole step, and pass the
 // excess back. That step takes the ring that they'll only partly fill to the trailing end, where it
 // turns to make room for the excess, and then gives its own records back.
-fn Chain.carry_rings_by_excess(edit self, first: Size, count: Size, distance: Int, in_batch: Size) {
+fn Chain.carry_rings_by_excess(edit self, first: Size, count: Size, distance: Int) {
   spec start = first << old @bits
   spec end = start + (count << old @bits)
   proved require count > 0 and 1 << @bits < 2 * distance.abs() and distance.abs() < 1 << @bits
@@ -283,7 +276,7 @@ fn Chain.carry_rings_by_excess(edit self, first: Size, count: Size, distance: In
     proof ring_is_whole(first + count, @bits)
     @step_rings(first, count, 1)
     @turn_ring(first, -distance)
-    @pass_along(first, first + count + 1, -excess, in_batch)
+    @pass_along(first, first + count + 1, -excess)
     _ = @copy_across(first << @bits, excess, across)
   } else {
     last = first + count - 1
@@ -291,7 +284,7 @@ fn Chain.carry_rings_by_excess(edit self, first: Size, count: Size, distance: In
     proof ring_is_whole(last, @bits)
     @step_rings(first, count, -1)
     @turn_ring(last, -distance)
-    @pass_along(first - 1, last + 1, excess, in_batch)
+    @pass_along(first - 1, last + 1, excess)
     _ = @copy_across((last << @bits) - distance, excess, -across)
   }
 }

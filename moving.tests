@@ -36,7 +36,7 @@ test "whole rings move any distance by passing on the rest, and copy just what t
     (start, end) = (8 * first, 8 * (first + count))
     for distance in numbers(-start, 0) + numbers(1, 57 - end) {
       (copied, reported) = carried(layouts, start, end, distance, (edit chain) => {
-        chain.carry_rings(first, count, distance, in_batch: 0)
+        chain.carry_rings(first, count, distance)
       })
 
       expect copied == reported
@@ -67,7 +67,7 @@ test "every run that's carried copies no more records than it has, and none unre
   for end in start..=40 {
     for distance in numbers(-start, 0) + numbers(1, 41 - end) {
       (copied, reported) = carried(layouts, start, end, distance, (edit chain) => {
-        copies = chain.carry_run(start, end, distance, in_batch: 0)
+        copies = chain.carry_run(start, end, distance)
         copies.shifted + copies.passed
       })
 
@@ -84,7 +84,7 @@ test "a run of any length moves with no more copies than it has records" (picks:
   distance = picks[2] % (8193 - (end - start)) - start
   if distance == 0 { return }
   (copied, reported) = carried(layouts, start, end, distance, (edit chain) => {
-    copies = chain.move_run(start, end, distance, in_batch: 0)
+    copies = chain.move_run(start, end, distance)
     copies.shifted + copies.passed
   })
 

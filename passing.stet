@@ -5,11 +5,7 @@ part proofs/passing
 
 import parallel
 import ./ring { Ring, wrapped }
-
-const line_bytes = 64
-
-// A row of up to this size is probably in the processor's cache already.
-const cached_bytes = 1 << 20
+import ./tuning { Tuning, line_bytes }
 
 // A short pass asks for the first lines of a ring that it will soon reach.
 const rings_ahead = 6
@@ -20,18 +16,8 @@ const long_pass_lines = 64
 const tile_rings = 8
 const tile_lines = 16
 
-// Other cores take time to wake, and leave the records in their caches and not the caller's. So
-// they only pay for a row that's much too large to be cached, and a pass that copies a lot.
-const shared_row_bytes = 16 << 20
-const shared_pass_bytes = 512 << 10
-
-// A part has enough rings that holding back one ring's records costs little.
-const part_rings = 24
+// A row that's shared among cores is cut into at most this many parts.
 const max_parts = 8
-
-// A batch cuts the list into shorter rows, where separate calls would each pass through one long
-// one. To keep up with them, it shares those rows too, if they're long enough together.
-const batch_part_rings = 4
 
 // A single record's pass asks for the one that it will meet this many rings later. The slots that
 // it visits in a shorter row stay in the cache from one edit to the next.
@@ -92,46 +78,33 @@ pub inline fn pass_one_back<T: Plain>(edit rings: [Ring<T>], record: T) -> T {
 }
 
 // Moves each ring's records by `distance`, so that some go to its neighbor. The ring at the leading
-// end only receives, and must have made room already. `in_batch` is how many records change their
-// positions in the batch that this is part of, if any. That and `record_bytes` only affect the
-// speed. It isn't `pub`, since each user's release would then prove its `proved require` all over
-// again.
-internal fn pass_along<T: Plain>(
-  edit rings: [Ring<T>],
-  distance: Int,
-  record_bytes: Size,
-  in_batch: Size = 0,
-) {
+// end only receives, and must have made room already. It isn't `pub`, since each user's release
+// would then prove its `proved require` all over again.
+internal fn pass_along<T: Plain>(edit rings: [Ring<T>], distance: Int, tuning: Tuning) {
   require not rings.is_empty(), 0 < distance.abs() < rings[0].size()
   proved require is_row(rings, distance)
   claim has_passed(rings, old rings, distance)
   claim never panics
   claim terminates
 
-  bytes = max(record_bytes, 1)
-  is_long_batch = in_batch > 0 and in_batch >= shared_row_bytes / bytes
-  least_rings = if is_long_batch { batch_part_rings } else { part_rings }
-  is_shared = rings.size >= 2 * least_rings
-    and (is_long_batch or rings.size * rings[0].size() >= shared_row_bytes / bytes)
-    and rings.size * distance.abs() >= shared_pass_bytes / bytes
-  if is_shared {
-    pass_in_parts(edit rings, distance, bytes, least_rings)
+  if tuning.is_shared(rings.size, rings[0].size(), distance.abs()) {
+    pass_in_parts(edit rings, distance, tuning)
   } else {
-    pass_on_one_core(edit rings, distance, bytes)
+    pass_on_one_core(edit rings, distance, tuning)
   }
 }
 
 // Cuts the row into parts for several cores. A part can't write to the next one, so it holds back
 // the records that leave it, and those are delivered once every part has made room.
-fn pass_in_parts<T: Plain>(edit rings: [Ring<T>], distance: Int, bytes: Size, least_rings: Size) {
-  proved require is_row(rings, distance) and bytes > 0 and 0 < least_rings <= part_rings
+fn pass_in_parts<T: Plain>(edit rings: [Ring<T>], distance: Int, tuning: Tuning) {
+  proved require is_row(rings, distance)
   claim has_passed(rings, old rings, distance)
   claim never panics
   claim terminates
 
   count = distance.abs()
   leaving = first_leaving(distance)
-  part_size = max(rings.size.ceil_div(max_parts), least_rings)
+  part_size = max(rings.size.ceil_div(max_parts), tuning.part_rings())
   parts = rings.size.ceil_div(part_size)
   leading_part = behind_leader(0, parts, distance)
 
@@ -163,7 +136,7 @@ fn pass_in_parts<T: Plain>(edit rings: [Ring<T>], distance: Int, bytes: Size, le
       leader.turn(distance)
     }
 
-    pass_on_one_core(edit row, distance, bytes)
+    pass_on_one_core(edit row, distance, tuning)
     prove every k in low..high {
       is_trailing = if distance > 0 { k == low } else { k == high - 1 }
       is_turned = place_of(k, (old rings).size, distance) > 0
@@ -189,14 +162,14 @@ fn pass_in_parts<T: Plain>(edit rings: [Ring<T>], distance: Int, bytes: Size, le
   }
 }
 
-fn pass_on_one_core<T: Plain>(edit rings: [Ring<T>], distance: Int, bytes: Size) {
-  proved require is_row(rings, distance) and bytes > 0
+fn pass_on_one_core<T: Plain>(edit rings: [Ring<T>], distance: Int, tuning: Tuning) {
+  proved require is_row(rings, distance)
   claim has_passed(rings, old rings, distance)
   claim never panics
   claim terminates
 
-  line = max(line_bytes / bytes, 1)
-  if rings.size * rings[0].size() <= cached_bytes / bytes {
+  line = Int(tuning.line)
+  if rings.size * rings[0].size() <= tuning.cached_row {
     pass_in_turn(edit rings, distance)
   } else if distance.abs() < long_pass_lines * line {
     pass_with_prefetch(edit rings, distance, line)

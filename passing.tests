@@ -31,14 +31,9 @@ fn numbered(ring_count: Size, ring_size: Size, turn: Int) -> List<Ring<Int>> {
 }
 
 // Rings are equal only if their heads and all their slots are.
-fn expect_same_as_plain(
-  before: List<Ring<Int>>,
-  distance: Int,
-  record_bytes: Size,
-  in_batch: Size = 0,
-) {
+fn expect_same_as_plain(before: List<Ring<Int>>, distance: Int, tuning: Tuning) {
   var fast = copy before, plain = copy before
-  pass_along(edit fast, distance, record_bytes, in_batch)
+  pass_along(edit fast, distance, tuning)
   plain_pass_along(edit plain, distance)
   expect fast == plain
 }
@@ -46,34 +41,39 @@ fn expect_same_as_plain(
 // A large `record_bytes` makes a small row take the paths that are meant for a large one.
 test "every distance gives the plain version's rings, whatever size the records are said to be" {
   before = numbered(each(1, 2, 8, 9, 10, 19), 128, each(0, 37))
-  record_bytes = each(0, 8, 1 << 14, 1 << 56)
+  tuning = Tuning.new(record_bytes: each(0, 8, 1 << 14, 1 << 56))
   for count in 1..128 {
-    expect_same_as_plain(before, count, record_bytes)
-    expect_same_as_plain(before, -count, record_bytes)
+    expect_same_as_plain(before, count, tuning)
+    expect_same_as_plain(before, -count, tuning)
   }
 }
 
 test "a row that's too large for the cache gives the plain version's rings" {
   before = numbered(130, 1024, 777)
-  expect_same_as_plain(before, each(1, -1) * each(1, 50, 511, 512, 1023), record_bytes: 8)
+  distance = each(1, -1) * each(1, 50, 511, 512, 1023)
+  expect_same_as_plain(before, distance, Tuning.new(record_bytes: 8))
 }
 
 // The rows are just too short to share, and then have a full last part, one of a single ring, and
 // as many parts as there can be. test/large.stet runs the parts on real threads.
 test "a row that's shared among cores gives the plain version's rings" {
   before = numbered(each(47, 48, 49, 72, 192, 193, 250), 128, each(0, 37))
-  expect_same_as_plain(before, each(1, -1) * each(1, 63, 64, 127), record_bytes: 1 << 20)
+  distance = each(1, -1) * each(1, 63, 64, 127)
+  expect_same_as_plain(before, distance, Tuning.new(record_bytes: 1 << 20))
 }
 
 test "a short row that's shared because its batch is long gives the plain version's rings" {
   before = numbered(each(7, 8, 9, 32, 33, 47), 128, each(0, 37))
   distance = each(1, -1) * each(1, 63, 64, 127)
-  expect_same_as_plain(before, distance, record_bytes: 1 << 17, in_batch: 1000)
+  var tuning = Tuning.new(record_bytes: 1 << 17)
+  tuning.begin_batch(displaced: 1000)
+  expect_same_as_plain(before, distance, tuning)
 }
 
 test "generated rows give the plain version's rings" (rings: u8, turn: u8, pick: i8, scale: u8) {
   distance = if pick == 0 { 255 } else { Int(pick) }
-  expect_same_as_plain(numbered(1 + rings % 100, 256, turn), distance, 1 << (scale % 24))
+  tuning = Tuning.new(record_bytes: 1 << (scale % 24))
+  expect_same_as_plain(numbered(1 + rings % 100, 256, turn), distance, tuning)
 }
 
 test "a single record passes through a row of any length as it would through a plain list" {

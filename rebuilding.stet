@@ -12,7 +12,7 @@ internal fn Chain.rebuild(edit self, bits: RingBits) {
 
   old_ring_size = @ring_size()
   size = @size
-  Chain { rings, .. } = replace(edit self, Chain.new(bits, @record_bytes))
+  Chain { rings, .. } = replace(edit self, Chain.new(bits, @tuning))
   for index, ring in take rings {
     invariant @bits == bits and @size == min(index * old_ring_size, size)
     invariant identical(@items(), (old self).items()[..@size])
@@ -39,7 +39,7 @@ internal fn Chain.apply_in_rebuild(edit self, sorted: any Sorted<T>, bits: RingB
 
   old_ring_size = @ring_size()
   size = @size
-  rings = replace(edit self, Chain.new(bits, @record_bytes)).into_kept_rings(sorted)
+  rings = replace(edit self, Chain.new(bits, @tuning)).into_kept_rings(sorted)
 
   // `next` is the first change that hasn't been made, and the positions are in the old list.
   var next = 0, position = 0, ring_end = 0, copied = 0

@@ -18,6 +18,7 @@ import ./ordering {
   Reordered, by_position, is_first_wrong, has_no_wrong_change, matches_by_index, restores,
 }
 import ./sizing
+import ./tuning { Tuning }
 
 pub type RingList<T: Plain> { chain: Chain<T>, pub readonly record_bytes: Size }
   claim @chain.size <= max_size
@@ -58,7 +59,7 @@ pub type Slices<T: Plain> = chain.Slices<T>
 pub fn RingList.new(record_bytes: Size) -> RingList<T> {
   claim result.items().size == 0 and result.record_bytes == record_bytes
 
-  RingList { chain: Chain.new(sizing.min_bits, record_bytes), record_bytes }
+  RingList { chain: Chain.new(sizing.min_bits, Tuning.new(record_bytes)), record_bytes }
 }
 
 pub fn RingList.size(self) -> Size { @chain.size }
