@@ -1,8 +1,7 @@
 // Copies a chain to rings of another size, and can apply a batch on the way.
 part of chain
 
-// Copies every record to rings of another size. Each old ring is freed as soon as it's been
-// copied, so that the list is never in memory twice.
+// Copies every record to rings of another size.
 internal fn Chain.rebuild(edit self, bits: RingBits) {
   proved require @size <= max_size
   claim never panics
@@ -10,24 +9,13 @@ internal fn Chain.rebuild(edit self, bits: RingBits) {
   claim @bits == bits and @size == old @size
   claim identical(@items(), (old self).items())
 
-  old_ring_size = @ring_size()
-  size = @size
-  Chain { rings, .. } = replace(edit self, Chain.new(bits, @tuning))
-  for index, ring in take rings {
-    invariant @bits == bits and @size == min(index * old_ring_size, size)
-    invariant identical(@items(), (old self).items()[..@size])
-
-    count = min(old_ring_size, size - @size)
-    unwrapped = ring.run(0, count)
-    prove identical(ring.items()[..count], (old self).items()[@size..@size + count])
-    _ = @insert_all(@size, unwrapped)
-    _ = @insert_all(@size, ring.run(unwrapped.size, count - unwrapped.size))
-  }
+  _ = @apply_in_rebuild(batch.AsGiven<T> { given: [] }, bits)
 }
 
 // Makes the changes on the way to rings of another size, so that each kept record is copied once
 // and no removed one is. Returns how many were copied. It frees the rings that hold only removed
-// records before it adds any, and each other old ring as soon as it's done with it.
+// records before it adds any, and each other old ring as soon as it's done with it, so that the
+// list is never in memory twice.
 internal fn Chain.apply_in_rebuild(edit self, sorted: any Sorted<T>, bits: RingBits) -> Size {
   spec changes = sorted.changes()
   spec before = (old self).items()
