@@ -7,7 +7,7 @@
 
 pub module
 
-part specs/ringlist
+part batch_calls, specs/ringlist
 
 import ./batch { AsGiven, Sorted, is_sorted_within, growth_of, is_undo, patched, undoes_change }
 import ./chain {
@@ -94,21 +94,6 @@ pub fn RingList.list(self) -> List<T> {
   claim identical(result, @items())
 
   @list_in(0, @size())
-}
-
-fn RingList.list_in(self, start: Size, end: Size) -> List<T> {
-  require start <= end <= @size()
-  claim identical(result, @items()[start..end])
-
-  var records = List<T>()
-  records.reserve_exact(end - start)
-  for slice in @slices_in(start, end) {
-    invariant identical(records + _rest.unread(), @items()[start..end])
-
-    records.extend(slice)
-  }
-
-  records
 }
 
 // Inserts a record, so that its position is `at`.
@@ -210,14 +195,7 @@ pub fn RingList.apply(edit self, changes: [Change<T>]) -> ignorable Moved fails 
   claim if succeeds { identical(@items(), patched(before, by_position(changes))) }
   claim if succeeds { is_batch_edit(old self, self, by_position(changes), result) }
 
-  if batch.can_skip_sorting(changes, @size()) {
-    proof ordering.needs_no_sorting(changes, @size())
-    given = AsGiven { given: changes }
-    return @apply_checked(given, given.size_after(@size()))
-  }
-
-  sorted = ordering.check(changes, @size())
-  @apply_checked(sorted, sorted.size_after(@size()))
+  @check_and_apply(changes, wants_undo: false).moved
 }
 
 // Like `apply`, and also returns the batch that undoes this one. That has a change for each of
@@ -239,72 +217,7 @@ pub fn RingList.apply_with_undo(edit self, changes: [Change<T>]) -> Applied<T> f
   claim if succeeds { matches_by_index(result.undo, before, changes) }
   claim if succeeds { restores(result.undo, @items(), before) }
 
-  if batch.can_skip_sorting(changes, @size()) {
-    proof ordering.needs_no_sorting(changes, @size())
-    given = AsGiven { given: changes }
-    size = given.size_after(@size())
-    undo = @undo_for(given)
-    proof ordering.undo_in_order_is_right(undo, before, changes)
-    return Applied { undo, moved: @apply_checked(given, size) }
-  }
-
-  sorted = ordering.check(changes, @size())
-  size = sorted.size_after(@size())
-  undo = @undo_in_given_order(sorted)
-  Applied { undo, moved: @apply_checked(sorted, size) }
-}
-
-fn RingList.apply_checked(edit self, sorted: any Sorted<T>, size: Size) -> Moved {
-  spec changes = sorted.changes()
-  proved require is_sorted_within(changes, @size())
-  proved require size == @size() + growth_of(changes, changes.size) and size <= max_size
-  claim identical(@items(), patched((old self).items(), changes))
-  claim is_batch_edit(old self, self, changes, result)
-
-  if sizing.can_keep(@chain.bits, size) { return @report(@chain.apply(sorted, size), 0) }
-  rebuilt = @chain.apply_in_rebuild(sorted, sizing.ring_bits(@chain.bits, size))
-  @report(Copies {}, rebuilt)
-}
-
-fn RingList.undo_in_given_order(self, sorted: Reordered<T>) -> List<Change<T>> {
-  spec changes = sorted.changes()
-  proved require has_no_wrong_change(sorted.given, @size()) and is_sorted_within(changes, @size())
-  proved require @size() + growth_of(changes, changes.size) <= max_size
-  claim matches_by_index(result, @items(), sorted.given)
-  claim restores(result, patched(@items(), changes), @items())
-
-  undo = @undo_for(sorted)
-  spec sorted_undo = undo
-  proof ordering.undo_is_apart(sorted_undo, @items(), changes)
-  listed = sorted.in_given_order(undo)
-  proof ordering.listed_undo_is_right(listed, sorted_undo, @items(), sorted.given)
-  listed
-}
-
-// Makes the undo for a batch that's about to be applied, in order of position.
-fn RingList.undo_for(self, sorted: any Sorted<T>) -> List<Change<T>> {
-  spec changes = sorted.changes()
-  proved require is_sorted_within(changes, @size())
-    and @size() + growth_of(changes, changes.size) <= max_size
-  claim never panics
-  claim is_undo(result, @items(), changes)
-
-  var undo = List<Change<T>>(), distance = 0
-  undo.reserve_exact(sorted.size())
-  for index in 0..sorted.size() {
-    invariant distance == growth_of(changes, index) and undo.size == index
-    invariant every done in 0..index { undoes_change(undo[done], @items(), changes, done) }
-
-    proof batch.run_stays_inside(changes, index, @size())
-    proof batch.run_fits_at_the_end(changes, index, @size())
-    change = sorted.at(index)
-    start = change.start + distance
-    records = @list_in(change.start, change.end)
-    undo.push(Change { start, end: start + change.records.size, records })
-    distance += change.growth()
-  }
-
-  undo
+  @check_and_apply(changes, wants_undo: true)
 }
 
 // Rebuilds the list if its rings don't suit `size` records, and returns how many records that
@@ -323,4 +236,19 @@ fn RingList.report(self, copies: Copies, rebuilt: Size) -> Moved {
     passed: copies.passed.saturating_mul(@record_bytes),
     rebuilt: rebuilt.saturating_mul(@record_bytes),
   }
+}
+
+fn RingList.list_in(self, start: Size, end: Size) -> List<T> {
+  require start <= end <= @size()
+  claim identical(result, @items()[start..end])
+
+  var records = List<T>()
+  records.reserve_exact(end - start)
+  for slice in @slices_in(start, end) {
+    invariant identical(records + _rest.unread(), @items()[start..end])
+
+    records.extend(slice)
+  }
+
+  records
 }
