@@ -24,8 +24,9 @@ pub type RingList<T: Plain> { chain: Chain<T>, pub readonly record_bytes: Size }
   claim @chain.size <= max_size
   claim every method except [get] { @record_bytes == old @record_bytes }
 
-// The bytes that one edit or batch moved. Only copies of what was already in the list's rings
-// count, and not the writing of new records.
+// The bytes of the slots that one edit or batch copied within or between the list's rings. Writing
+// new records doesn't count. A batch may turn a ring and copy the rest of that ring instead of the
+// records that move. Each slot then counts, even if it's vacant or its record keeps its position.
 pub data Moved {
   // Copied within a ring. Where an edit adds or drops whole rings, this also counts the shorter
   // side of the ring that it splits or joins, though that goes to another ring.
