@@ -11,8 +11,9 @@
 //   A piece that goes to another ring   copy_across     carry_across
 //   A row of whole rings                                carry_rings
 //
-// To *slide* is a range edit's job, which a pass doesn't use. `Chain.slide` moves the whole back of
-// the list by less than a ring, and changes the list's size.
+// `Chain.slide` is for range edits, and a pass doesn't use it. It moves the whole back of the list
+// by less than a ring, and changes the list's size. Inside one ring, `Ring.shift` does the copying,
+// and `Ring.slide` may turn the ring and copy the other side instead.
 part of chain
 
 // A shorter run is quicker to copy than to move in any other way, and so is one of up to half a
